@@ -1,0 +1,28 @@
+import cli
+import io
+import system { unquoted_line }
+import ./parse
+
+// Checks that a runbook's rollback restores service, whichever step fails.
+data Options { file: cli.FileOrDash }
+
+Options is cli.Cli { file as "FILE" }
+
+const exit_not_checked: u8 = 2
+
+fn main() -> u8 {
+  options = cli.read<Options>("runbook") catch e { return cli.report(e) }
+  name = unquoted_line(options.file.text())
+  contents = io.reader_or_stdin(options.file.path()).read_all() catch e {
+    return io.report(exit_not_checked, "{name}: {e.reason}")
+  }
+
+  text = contents.utf8() else return io.report(exit_not_checked, "{name}: it isn't UTF-8 text")
+  book = parse.parse(text) catch e {
+    place = if e.line is some(line) { ":{line}" } else { "" }
+    return io.report(exit_not_checked, "{name}{unquoted_line("{place}: {e.message}")}")
+  }
+
+  Console.print("Read {book.steps.size.with_noun("step", "steps")}.")
+  0
+}

@@ -1,0 +1,224 @@
+// Reads the runbook language, which README.md describes. A runbook is read in two passes: its lines
+// are nested by their indentation, and then each is given its meaning.
+
+import ./runbook { Action, Assignment, Fact, FactId, Need, Runbook, Source, Step }
+
+pub data SyntaxError { line: Int?, message: Text }
+
+// A line that isn't blank or a comment. `text` doesn't include the indentation.
+type Line { number: Int, indent: Str, text: Str }
+
+// A line, and the lines that are indented under it.
+type Block { head: Line, body: [Line] }
+
+type FactIds = Map<Text, FactId>
+
+pub fn parse(text: Str) -> Runbook {
+  var book = Runbook {}, ids = FactIds()
+  lines = significant_lines(text)
+  for block in blocks(lines) {
+    line = block.head
+    if line.after("step") is some(title) {
+      book.steps.push(parse_step(block, title, book.steps.size + 1, ids))
+      continue
+    }
+
+    if line.after("runbook") is some(title) {
+      if book.title is not none { fail line.error("the runbook already has a title") }
+      book.title = parse_title(line, title)
+    } else {
+      fact = parse_fact(line, book.facts.size)
+      if ids.has(fact.name) { fail line.error("`{fact.name}` is declared twice") }
+      ids[fact.name] = book.facts.size
+      book.facts.push(fact)
+    }
+
+    if not book.steps.is_empty() { fail line.error("this has to come before the first step") }
+    block.refuse_body()
+  }
+
+  // Either mistake would let a runbook pass with nothing checked.
+  if book.steps.is_empty() {
+    fail SyntaxError { line: none, message: "there are no steps" }
+  }
+
+  if not book.facts.any(fact => fact.is_protected) {
+    fail SyntaxError {
+      line: none,
+      message: "no fact is protected: add a line such as `protect service = up`",
+    }
+  }
+
+  book
+}
+
+fn significant_lines(text: Str) -> List<Line> {
+  var lines = List<Line>()
+  for index, whole in text.lines() {
+    rest = whole.trim_start()
+    line = Line { number: index + 1, indent: whole[..whole.size - rest.size], text: rest.trim() }
+
+    // Such a character could make a person read the line differently from the checker.
+    for c in whole.chars {
+      if c != '\t' and c.is_unsafe_to_print() {
+        fail line.error("there is a control character, U+{Int(c).hex(4).upper_ascii()}")
+      }
+    }
+
+    if not (line.text.is_empty() or line.text.starts_with("#")) { lines.push(line) }
+  }
+
+  lines
+}
+
+// Splits lines into blocks, whose heads all have the indentation of the first.
+fn blocks(lines: [Line]) -> List<Block> {
+  var found = List<Block>(), start = 0
+  for index, line in lines {
+    if not line.indent.starts_with(lines[0].indent) {
+      fail line.error("its indentation doesn't line up with line {lines[0].number}")
+    }
+
+    if index + 1 == lines.size or lines[index + 1].indent == lines[0].indent {
+      found.push(Block { head: lines[start], body: lines[start + 1..index + 1] })
+      start = index + 1
+    }
+  }
+
+  found
+}
+
+fn Block.refuse_body(self) {
+  if @body.first() is some(line) {
+    fail line.error("nothing can be indented under line {@head.number}")
+  }
+}
+
+fn Line.error(self, take message: Text) -> SyntaxError { SyntaxError { line: @number, message } }
+
+// Returns the rest of the line if it begins with the keyword, which may be several words.
+fn Line.after(self, keyword: Str) -> Str? {
+  var rest = @text
+  for word in keyword.words() {
+    rest = try rest.strip_prefix(word)
+    if rest.get(0) is some(next) and not next.is_space() { return none }
+    rest = rest.trim_start()
+  }
+
+  rest
+}
+
+fn Line.is_just(self, keyword: Str) -> Bool { @after(keyword) == "" }
+
+fn parse_fact(line: Line, id: FactId) -> Fact {
+  protected = line.after("protect")
+  rest = protected
+    else line.after("fact")
+    else fail line.error("expected `runbook`, `protect`, `fact` or `step`")
+  (name, values) = parse_equation(line, rest)
+  if protected is not none and values.size > 1 {
+    fail line.error("a protected fact has to start with one known value")
+  }
+
+  start = values.map(value => Assignment { fact: id, value, line: line.number, source: :start })
+  Fact { name, is_protected: protected is not none, start }
+}
+
+fn parse_step(block: Block, title: Str, number: Int, ids: FactIds) -> Step {
+  var step = Step { action: new_action(block.head, title) }
+  for inner in blocks(block.body) {
+    line = inner.head
+    if line.after("undo") is some(undo) {
+      step.undos.push(parse_rollback_action(inner, undo, number, ids))
+      continue
+    }
+
+    if line.after("on failure") is some(cleanup) {
+      step.cleanups.push(parse_rollback_action(inner, cleanup, number, ids))
+      continue
+    }
+
+    if line.is_just("atomic") {
+      step.is_atomic = true
+    } else if line.is_just("point of no return") {
+      step.is_announced = true
+    } else if line.after("leaves") is some(rest) {
+      step.leaves.append(parse_assignments(line, rest, :failure(number), ids))
+    } else if not add_clause(edit step.action, line, :step(number), ids) {
+      fail line.error(
+        "expected `needs`, `sets`, `leaves`, `undo`, `on failure`, "
+          + "or by itself `atomic` or `point of no return`"
+      )
+    }
+
+    inner.refuse_body()
+  }
+
+  step
+}
+
+fn parse_rollback_action(block: Block, title: Str, step_number: Int, ids: FactIds) -> Action {
+  var action = new_action(block.head, title)
+  for inner in blocks(block.body) {
+    if not add_clause(edit action, inner.head, :rollback(step_number), ids) {
+      fail inner.head.error("expected `needs` or `sets` in a rollback action")
+    }
+
+    inner.refuse_body()
+  }
+
+  action
+}
+
+fn new_action(line: Line, title: Str) -> Action {
+  Action { title: parse_title(line, title), line: line.number }
+}
+
+fn parse_title(line: Line, title: Str) -> Text {
+  if title.is_empty() { fail line.error("expected a title after `{line.text}`") }
+  title
+}
+
+// Adds a `needs` or a `sets` line to an action. Returns false if the line is neither.
+fn add_clause(edit action: Action, line: Line, source: Source, ids: FactIds) -> Bool {
+  if line.after("needs") is some(rest) {
+    (name, values) = parse_equation(line, rest)
+    action.needs.push(Need { fact: find_fact(line, name, ids), values, line: line.number })
+    return true
+  }
+
+  rest = line.after("sets") else return false
+  [assignment] =
+    parse_assignments(line, rest, source, ids) else fail line.error("`sets` takes one value")
+
+  action.sets.push(assignment)
+  true
+}
+
+fn parse_assignments(line: Line, text: Str, source: Source, ids: FactIds) -> List<Assignment> {
+  (name, values) = parse_equation(line, text)
+  fact = find_fact(line, name, ids)
+  values.map(value => Assignment { fact, value, line: line.number, source })
+}
+
+fn find_fact(line: Line, name: Str, ids: FactIds) -> FactId {
+  ids.get(name) else fail line.error("`{name}` isn't declared by `fact` or `protect`")
+}
+
+// Reads `NAME = VALUE or VALUE …`, which has at least one value.
+fn parse_equation(line: Line, text: Str) -> (Text, List<Text>) {
+  malformed = line.error("expected `NAME = VALUE` or `NAME = VALUE or VALUE`, each a single word")
+  (left, some(right)) = text.cut('=') else fail malformed
+  [name] = left.words().list() else fail malformed
+  words = right.words().list()
+  if right.has('=') or words.size % 2 == 0 { fail malformed }
+
+  var values = List<Text>()
+  for index, word in words {
+    is_separator = index % 2 == 1
+    if (word == "or") != is_separator { fail malformed }
+    if not is_separator { values.push(word) }
+  }
+
+  (name, values)
+}

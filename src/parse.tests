@@ -1,0 +1,134 @@
+// Returns the line and the message with which a runbook is refused.
+fn refusal(text: Str) -> Text {
+  _ = parse(text) catch e { return "{e.line else 0}: {e.message}" }
+  "accepted"
+}
+
+// The same, for a runbook whose one step has this body, which starts on line 3.
+fn step_refusal(body: Str) -> Text { refusal("protect a = x\nstep S\n{body}") }
+
+test "every kind of line is read" {
+  book = parse("""
+    # A comment.
+    runbook Ticket #12
+    protect service = up
+    fact lock=free or held
+
+    step Restart
+      needs lock = free or stale
+      atomic
+      point of no return
+      leaves lock = held or stale
+      on failure Unlock
+        sets lock = free
+      undo Start
+        needs lock = free
+        sets service = up
+      sets service = down
+    """)
+
+  lock = Assignment { fact: 1, value: "free", line: 4, source: :start }
+  left = Assignment { fact: 1, value: "held", line: 10, source: :failure(1) }
+  expect book.title == "Ticket #12"
+  expect book.facts.map(fact => fact.is_protected) == [true, false]
+  expect book.facts[1].name == "lock"
+  expect book.facts[1].start == [lock, Assignment { ..lock, value: "held" }]
+  expect book.steps == [
+    Step {
+      action: Action {
+        title: "Restart",
+        line: 6,
+        needs: [Need { fact: 1, values: ["free", "stale"], line: 7 }],
+        sets: [Assignment { fact: 0, value: "down", line: 16, source: :step(1) }],
+      },
+      is_atomic: true,
+      is_announced: true,
+      leaves: [left, Assignment { ..left, value: "stale" }],
+      cleanups: [
+        Action {
+          title: "Unlock",
+          line: 11,
+          sets: [Assignment { fact: 1, value: "free", line: 12, source: :rollback(1) }],
+        },
+      ],
+      undos: [
+        Action {
+          title: "Start",
+          line: 13,
+          needs: [Need { fact: 1, values: ["free"], line: 14 }],
+          sets: [Assignment { fact: 0, value: "up", line: 15, source: :rollback(1) }],
+        },
+      ],
+    },
+  ]
+}
+
+test "tabs, CR LF and a byte-order mark make no difference" {
+  expect parse("\u{feff}protect a = x\r\nstep\tS \r\n\ton  failure U\r\n\t\tsets a\t= y\r\n")
+    == parse("protect a = x\nstep S\n  on failure U\n    sets a = y")
+}
+
+test "a runbook with nothing to check is refused" {
+  expect refusal(each("", "protect a = x")) == "0: there are no steps"
+  expect refusal("fact a = x\nstep S").starts_with("0: no fact is protected")
+}
+
+test "mistakes in the declarations" {
+  expect refusal("steps S") == "1: expected `runbook`, `protect`, `fact` or `step`"
+  expect refusal("step") == "1: expected a title after `step`"
+  expect refusal("runbook A\nrunbook B") == "2: the runbook already has a title"
+  expect refusal("fact a = x\nprotect a = x") == "2: `a` is declared twice"
+  expect refusal("protect a = x or y") == "1: a protected fact has to start with one known value"
+  expect refusal("step S\nfact a = x") == "2: this has to come before the first step"
+}
+
+test "mistakes in a step" {
+  expect step_refusal("  {each("needs", "sets", "leaves")} b = x")
+    == "3: `b` isn't declared by `fact` or `protect`"
+  expect step_refusal("  sets a = x or y") == "3: `sets` takes one value"
+  expect step_refusal("  undo") == "3: expected a title after `undo`"
+  expect step_refusal("  undo U\n    atomic")
+    == "4: expected `needs` or `sets` in a rollback action"
+}
+
+test "a line that is nearly right is refused" {
+  line = each("atomic no", "atomically", "set a = y", "point of return", "step T", "undoing")
+  expect step_refusal("  {line}").starts_with("3: expected `needs`, `sets`")
+}
+
+test "a malformed equation is refused" {
+  equation =
+    each("", "a", "a =", "= x", "a != x", "a == x", "a = x y", "a = x or", "a = or", "a = x # b")
+  expect step_refusal("  needs {equation}").starts_with("3: expected `NAME = VALUE`")
+}
+
+test "a line whose owner is unclear is refused" {
+  expect step_refusal("    undo U\n  sets a = y")
+    == "4: its indentation doesn't line up with line 3"
+  expect step_refusal("  undo U\n\tsets a = y") == "4: its indentation doesn't line up with line 3"
+  expect step_refusal("  atomic\n    sets a = y") == "4: nothing can be indented under line 3"
+  expect step_refusal("  undo U\n    sets a = x\n      sets a = y")
+    == "5: nothing can be indented under line 4"
+  expect refusal("fact a = x\n  step S") == "2: nothing can be indented under line 1"
+}
+
+test "a control character can't hide a line in a comment" {
+  expect step_refusal("  # note\r  sets a = y") == "3: there is a control character, U+000D"
+}
+
+table Piece   | text: Str {
+  step        | "step "
+  undo        | "undo "
+  sets        | "sets "
+  needs       | "needs "
+  equation    | "a = x"
+  alternative | " or é"
+  space       | " "
+  tab         | "\t"
+  newline     | "\n"
+  indented    | "\n  "
+}
+
+test "no text makes the parser panic" (pieces: List<Piece>, tail: Text) {
+  _ = step_refusal(pieces.map(piece => "{piece.text}").join("") + tail)
+}

@@ -1,0 +1,37 @@
+// A runbook, as it was written. Steps are numbered from 1 wherever a person will see the number.
+
+// A fact's position in `Runbook.facts`.
+pub type FactId = Size
+
+pub data Runbook { title: Text? = none, facts: List<Fact> = [], steps: List<Step> = [] }
+
+pub data Fact {
+  name: Text,
+  is_protected: Bool,
+  // The values that it may start with. A protected fact has exactly one.
+  start: List<Assignment>,
+}
+
+pub data Step {
+  action: Action,
+  is_atomic: Bool = false,
+  // What a failure may leave behind, besides a part of the step's own changes.
+  leaves: List<Assignment> = [],
+  // The `on failure` actions, which only run if this step fails.
+  cleanups: List<Action> = [],
+  undos: List<Action> = [],
+  // Whether the author has called this step the point of no return.
+  is_announced: Bool = false,
+}
+
+// Something that a technician does, on the way forward or on the way back.
+pub data Action { title: Text, line: Int, needs: List<Need> = [], sets: List<Assignment> = [] }
+
+// A need is met if the fact has any one of the values.
+pub data Need { fact: FactId, values: List<Text>, line: Int }
+
+// A line that gives a fact a value. It says where it came from, so that a report can blame it.
+pub data Assignment { fact: FactId, value: Text, line: Int, source: Source }
+
+// Each number is that of a step.
+pub type Source = start | step(Int) | failure(Int) | rollback(Int)
