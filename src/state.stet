@@ -1,0 +1,49 @@
+// What the checker knows about the system at one moment. Facts change independently of each other,
+// so keeping each fact's possible values loses nothing: any combination of them can happen.
+
+import ./runbook { Assignment, Fact, FactId, Need, Step }
+
+// For each fact, the lines that may have been the last to give it a value. The fact is known if
+// they all agree, and uncertain otherwise.
+pub data State { facts: List<List<Assignment>> }
+
+pub fn State.at_start(facts: [Fact]) -> State { State { facts: facts.map(fact => fact.start) } }
+
+// The changes have certainly been made, in order.
+pub fn State.set(edit self, changes: [Assignment]) {
+  for change in changes { @facts[change.fact] = [change] }
+}
+
+// Any of the changes may have been made.
+fn State.maybe_set(edit self, changes: [Assignment]) {
+  for change in changes { @facts[change.fact].push(change) }
+}
+
+pub fn State.complete(edit self, step: Step) { @set(step.action.sets) }
+
+pub fn State.after_failure(self, step: Step) -> State {
+  var failed = self
+  if not step.is_atomic { failed.maybe_set(step.action.sets) }
+  failed.maybe_set(step.leaves)
+  failed
+}
+
+// A need that isn't met, or may not be.
+pub data UnmetNeed {
+  need: Need,
+  // The lines that may have given the fact a value that won't do.
+  culprits: List<Assignment>,
+  // False if the need is still met in some runs.
+  is_certain: Bool,
+}
+
+pub fn State.unmet(self, need: Need) -> UnmetNeed? {
+  culprits = @facts[need.fact].filter(held => not need.values.has(held.value))
+  if culprits.is_empty() { return none }
+  UnmetNeed { need, is_certain: culprits.size == @facts[need.fact].size, culprits }
+}
+
+// The fact's possible values, without repeats.
+pub fn State.values(self, fact: FactId) -> List<Text> {
+  Set.of(@facts[fact].map(held => held.value)).keys()
+}
