@@ -43,7 +43,25 @@ pub fn State.unmet(self, need: Need) -> UnmetNeed? {
   UnmetNeed { need, is_certain: culprits.size == @facts[need.fact].size, culprits }
 }
 
+// Keeps just the runs in which the need is met.
+pub fn State.assume(edit self, need: Need) {
+  @facts[need.fact].retain(held => need.values.has(held.value))
+}
+
 // The fact's possible values, without repeats.
 pub fn State.values(self, fact: FactId) -> List<Text> {
   Set.of(@facts[fact].map(held => held.value)).keys()
+}
+
+// A fact as it is shown to a person. It is uncertain if it has several values.
+pub data Reading { fact: FactId, values: List<Text> }
+
+// The customer's state is that of the protected facts.
+pub fn State.customer(self, facts: [Fact]) -> List<Reading> {
+  var readings = List<Reading>()
+  for id, fact in facts {
+    if fact.is_protected { readings.push(Reading { fact: id, values: @values(id) }) }
+  }
+
+  readings
 }
