@@ -2,12 +2,16 @@ import cli
 import io
 import system { unquoted_line }
 import ./parse
+import ./report { report }
+import ./review { review }
 
 // Checks that a runbook's rollback restores service, whichever step fails.
 data Options { file: cli.FileOrDash }
 
 Options is cli.Cli { file as "FILE" }
 
+const exit_passed: u8 = 0
+const exit_failed: u8 = 1
 const exit_not_checked: u8 = 2
 
 fn main() -> u8 {
@@ -23,6 +27,10 @@ fn main() -> u8 {
     return io.report(exit_not_checked, "{name}{unquoted_line("{place}: {e.message}")}")
   }
 
-  Console.print("Read {book.steps.size.with_noun("step", "steps")}.")
-  0
+  found = review(book)
+  io.with_stdout(add => add(report(book, found))) catch e {
+    return io.report(exit_not_checked, "the report is incomplete: {e}")
+  }
+
+  if found.passes() { exit_passed } else { exit_failed }
 }

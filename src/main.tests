@@ -1,6 +1,29 @@
 import server/scenarios { CommandResult, run_command, write_file }
 
-fn with_tool(scene: fn()) { scenarios.run(main, autostart: false, scene) }
+const router: [u8] = embed "../examples/router.runbook"
+const router_report: [u8] = embed "../test/golden/router.txt"
+const database: [u8] = embed "../examples/database.runbook"
+const database_report: [u8] = embed "../test/golden/database.txt"
+
+fn with_tool(scene: fn()) {
+  files: [(Str, [u8])] = [("router", router), ("database", database)]
+  scenarios.run(main, autostart: false, files: files, scene)
+}
+
+test "an unannounced point of no return exits with 1" with scenarios {
+  with_tool(() => {
+    expect run_command("router")
+      == CommandResult { exit_code: 1, stdout: router_report.utf8_lossy() }
+  })
+}
+
+test "an announced one passes, from a file or from standard input" with scenarios {
+  with_tool(() => {
+    passed = CommandResult { stdout: database_report.utf8_lossy() }
+    expect run_command("database") == passed
+    expect run_command("-", input: database.utf8_lossy()) == passed
+  })
+}
 
 test "a runbook that can't be read exits with 2, and says where" with scenarios {
   with_tool(() => {

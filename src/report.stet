@@ -1,0 +1,95 @@
+// Writes a review for a person to read.
+
+import ./review { Review, StepReview, Verdict }
+import ./rollback { Outcome }
+import ./runbook { Fact, Runbook, Step }
+import ./wording
+
+table label(verdict: Verdict) -> Str {
+  :reversible        => "Reversible"
+  :announced_point   => "Point of no return (announced)"
+  :past_announcement => "Not reversible: past the announced point of no return"
+  :unannounced_point => "UNANNOUNCED POINT OF NO RETURN"
+  :past_unannounced  => "NOT REVERSIBLE: past an unannounced point of no return"
+}
+
+pub fn report(book: Runbook, found: Review) -> Text {
+  var out = ""
+  if book.title is some(title) { out.add("{title}\n\n") }
+  for index, step in book.steps {
+    add_heading(edit out, book.facts, index + 1, step, found.steps[index])
+    add_outcomes(edit out, book.facts, found.steps[index])
+    out.add("\n")
+  }
+
+  out.add("If every step succeeds: {wording.readings(book.facts, found.finish)}\n\n")
+  out + summary(book, found)
+}
+
+fn add_heading(edit out: Text, facts: [Fact], number: Int, step: Step, found: StepReview) {
+  out.add("Step {number}: {step.action.title} (line {step.action.line})\n")
+  out.add("  {label(found.verdict)}")
+  if step.is_announced and found.verdict == :reversible {
+    out.add(", though it is announced as the point of no return")
+  }
+
+  out.add("\n")
+  for unmet in found.unmet {
+    out.add("  UNMET NEED: {wording.unmet_need(facts, unmet)}\n")
+  }
+}
+
+fn add_outcomes(edit out: Text, facts: [Fact], found: StepReview) {
+  out.add("  If it fails: {wording.readings(facts, found.failure.before)}\n")
+  add_endings(edit out, facts, found.failure)
+  if not found.back_out.restores_service() {
+    out.add("  If it succeeds and is backed out: ")
+    out.add("{wording.readings(facts, found.back_out.before)}\n")
+    add_endings(edit out, facts, found.back_out)
+  }
+}
+
+// Lists every way in which a rollback can end.
+fn add_endings(edit out: Text, facts: [Fact], outcome: Outcome) {
+  for index, stop in outcome.stops {
+    verb = if stop.unmet.is_certain { "gets" } else { "may get" }
+    out.add("    {subject(index)} {verb} stuck at \"{stop.action_title}\".\n")
+    out.add("      {wording.unmet_need(facts, stop.unmet)}\n")
+    out.add("      The customer is left with: {wording.readings(facts, stop.customer)}\n")
+  }
+
+  after = outcome.after else return
+  start = subject(outcome.stops.size)
+  if outcome.unrestored.is_empty() {
+    out.add("    {start} restores: {wording.readings(facts, after)}\n")
+    return
+  }
+
+  verb = if outcome.unrestored.any(unmet => unmet.is_certain) { "doesn't" } else { "may not" }
+  out.add("    {start} finishes, but {verb} restore service.\n")
+  for unmet in outcome.unrestored { out.add("      {wording.unrestored_fact(facts, unmet)}\n") }
+  out.add("      The customer is left with: {wording.readings(facts, after)}\n")
+}
+
+fn subject(earlier_endings: Int) -> Str {
+  if earlier_endings == 0 { "The rollback" } else { "Otherwise it" }
+}
+
+fn summary(book: Runbook, found: Review) -> Text {
+  reversible_count = found.steps.count(step => step.verdict == :reversible)
+  result = if found.passes() { "PASSED" } else { "FAILED" }
+  var out = "{result}. Reversible steps: {reversible_count} of {found.steps.size}.\n"
+  for index, step in found.steps {
+    name = "Step {index + 1} (line {book.steps[index].action.line})"
+    if not step.unmet.is_empty() { out.add("  {name} may not have what it needs.\n") }
+    if step.verdict == :unannounced_point {
+      out.add("  {name} is an unannounced point of no return.\n")
+    }
+
+    if book.steps[index].is_announced {
+      out.add("  {name} is announced as the point of no return.\n")
+    }
+  }
+
+  out
+}

@@ -1,0 +1,37 @@
+// The phrases that reports are made of.
+
+import ./runbook { Fact, Source }
+import ./state { Reading, UnmetNeed }
+
+pub fn readings(facts: [Fact], shown: [Reading]) -> Text {
+  shown
+    .map(reading => {
+      doubt = if reading.values.size > 1 { " (uncertain)" } else { "" }
+      "{facts[reading.fact].name} = {reading.values.join(" or ")}{doubt}"
+    })
+    .join(", ")
+}
+
+pub fn unmet_need(facts: [Fact], unmet: UnmetNeed) -> Text {
+  need = unmet.need
+  "Line {need.line} needs {facts[need.fact].name} = {need.values.join(" or ")}, but {blame(unmet)}."
+}
+
+pub fn unrestored_fact(facts: [Fact], unmet: UnmetNeed) -> Text {
+  need = unmet.need
+  "Protected fact {facts[need.fact].name} started as {need.values.join(" or ")}, but {blame(unmet)}."
+}
+
+fn blame(unmet: UnmetNeed) -> Text {
+  culprits = unmet.culprits.map(held => "{held.value} ({origin(held.source)}, line {held.line})")
+  "it {if unmet.is_certain { "is" } else { "may be" }} {culprits.join(" or ")}"
+}
+
+fn origin(source: Source) -> Text {
+  match source {
+    :start => "from the start"
+    :step(number) => "set by step {number}"
+    :failure(number) => "left by the failure of step {number}"
+    :rollback(number) => "set by the rollback of step {number}"
+  }
+}
