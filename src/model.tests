@@ -19,6 +19,7 @@ data Stage {
   task: Task,
   is_atomic: Bool,
   is_announced: Bool,
+  checks: List<Clause>,
   leaves: List<Clause>,
   cleanups: List<Task>,
   undos: List<Task>,
@@ -60,6 +61,7 @@ fn Author.stage(edit self) -> Stage {
     task: @task("step", "  "),
     is_atomic: @flag("atomic", 3),
     is_announced: @flag("point of no return", 6),
+    checks: @clauses("  checks", 1, 1),
     leaves: @clauses("  leaves", 1, 2),
     cleanups: List.filled_by(@rng.below(2), _ => @task("  on failure", "    ")),
     undos: List.filled_by(@rng.below(3), _ => @task("  undo", "    ")),
@@ -164,11 +166,16 @@ fn expect_agreement(seed: u64) -> (Int, Bool) {
   for index, stage in stages {
     step = found.steps[index]
     unmet = stage.task.needs.filter(need => worlds.any(world => not meets(world, need)))
+      + stage.checks.filter(check => not worlds.any(world => meets(world, check)))
     expect step.unmet.map(each_one => each_one.need.line) == unmet.map(need => need.line)
 
     handler = stage.cleanups + if stage.is_atomic { way_back } else { stage.undos + way_back }
     survives_failure = expect_outcome(step.failure, after_failure(worlds, stage), handler, start)
-    worlds = worlds.map(world => changed(world, stage.task.sets))
+
+    // Only the worlds that pass the check go on. If none does, the step is followed as if all did.
+    passing = worlds.filter(world => stage.checks.all(check => meets(world, check)))
+    if not passing.is_empty() { worlds = passing }
+    worlds = worlds.map(world => changed(world, stage.checks + stage.task.sets))
     way_back = stage.undos + way_back
     can_back_out = expect_outcome(step.back_out, worlds, way_back, start)
 

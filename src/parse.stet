@@ -142,11 +142,18 @@ fn parse_step(block: Block, title: Str, number: Int, ids: FactIds) -> Step {
       step.is_atomic = true
     } else if line.is_just("point of no return") {
       step.is_announced = true
+    } else if line.after("checks") is some(rest) {
+      check = parse_assignment(line, rest, :check(number), ids)
+      if step.checks.any(earlier => earlier.fact == check.fact) {
+        fail line.error("the step already checks this fact")
+      }
+
+      step.checks.push(check)
     } else if line.after("leaves") is some(rest) {
       step.leaves.append(parse_assignments(line, rest, :failure(number), ids))
     } else if not add_clause(edit step.action, line, :step(number), ids) {
       fail line.error(
-        "expected `needs`, `sets`, `leaves`, `undo`, `on failure`, "
+        "expected `needs`, `sets`, `checks`, `leaves`, `undo`, `on failure`, "
           + "or by itself `atomic` or `point of no return`"
       )
     }
@@ -188,11 +195,15 @@ fn add_clause(edit action: Action, line: Line, source: Source, ids: FactIds) -> 
   }
 
   rest = line.after("sets") else return false
-  [assignment] =
-    parse_assignments(line, rest, source, ids) else fail line.error("`sets` takes one value")
-
-  action.sets.push(assignment)
+  action.sets.push(parse_assignment(line, rest, source, ids))
   true
+}
+
+fn parse_assignment(line: Line, text: Str, source: Source, ids: FactIds) -> Assignment {
+  [assignment] =
+    parse_assignments(line, text, source, ids) else fail line.error("expected just one value")
+
+  assignment
 }
 
 fn parse_assignments(line: Line, text: Str, source: Source, ids: FactIds) -> List<Assignment> {

@@ -83,9 +83,10 @@ test "mistakes in the declarations" {
 }
 
 test "mistakes in a step" {
-  expect step_refusal("  {each("needs", "sets", "leaves")} b = x")
+  expect step_refusal("  {each("needs", "sets", "checks", "leaves")} b = x")
     == "3: `b` isn't declared by `fact` or `protect`"
-  expect step_refusal("  sets a = x or y") == "3: `sets` takes one value"
+  expect step_refusal("  {each("sets", "checks")} a = x or y") == "3: expected just one value"
+  expect step_refusal("  checks a = x\n  checks a = y") == "4: the step already checks this fact"
   expect step_refusal("  undo") == "3: expected a title after `undo`"
   expect step_refusal("  undo U\n    atomic")
     == "4: expected `needs` or `sets` in a rollback action"

@@ -77,3 +77,8 @@ test "what a failure leaves behind is blamed on the failure" {
   expect report_on("protect a = x\nstep S\n  leaves a = y")
     .contains("it may be y (left by the failure of step 1, line 3).")
 }
+
+test "a value that a check found is blamed on the check" {
+  expect report_on("protect a = x\nfact b = y or z\nstep S\n  checks b = y\nstep T\n  needs b = z")
+    .contains("Line 6 needs b = z, but it is y (checked by step 1, line 4).")
+}

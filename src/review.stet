@@ -11,7 +11,7 @@ pub data Review {
 }
 
 pub data StepReview {
-  // The step's own needs that the steps before it don't guarantee.
+  // The step's own needs that the steps before it don't guarantee, and checks that can't pass.
   unmet: List<UnmetNeed>,
   // The rollback if the step fails.
   failure: Outcome,
@@ -41,11 +41,18 @@ pub fn Review.passes(self) -> Bool {
   @steps.all(step => step.unmet.is_empty() and step.verdict.is_acceptable)
 }
 
+// Unlike a need, a check may be in doubt, since settling the doubt is its job.
+fn unmet_needs(state: State, step: Step) -> List<UnmetNeed> {
+  doubtful_checks = step.checks.filter_map(check => state.unmet(check.as_need()))
+  step.action.needs.filter_map(need => state.unmet(need))
+    + doubtful_checks.filter(unmet => unmet.is_certain)
+}
+
 // A step whose needs are in doubt is still followed, so that one run shows the later problems too.
 pub fn review(book: Runbook) -> Review {
   var state = State.at_start(book.facts), steps = List<StepReview>(), is_warned = false
   for index, step in book.steps {
-    unmet = step.action.needs.filter_map(need => state.unmet(need))
+    unmet = unmet_needs(state, step)
     failure = roll_back(
       book.facts,
       state.after_failure(step),

@@ -54,3 +54,27 @@ test "an announcement doesn't excuse a step whose own needs aren't met" {
   found = review_of([delete, announce, "step Boot\n  needs image = present"])
   expect found.steps.map(step => step.unmet.size) == [0, 1] and not found.passes()
 }
+
+const doubtful_backup = "fact backup = good or corrupt"
+const verify = "step Verify\n  checks backup = good"
+const erase = """
+  step Erase
+    sets service = down
+    undo Restore
+      needs backup = good
+      sets service = up
+  """
+
+test "a rollback can only rely on an uncertain fact once a step has checked it" {
+  expect verdicts([doubtful_backup, erase]) == [:unannounced_point]
+  expect review_of([doubtful_backup, verify, erase]).passes()
+}
+
+test "a check settles nothing if its own step fails" {
+  expect verdicts([doubtful_backup, erase, "  checks backup = good"]) == [:unannounced_point]
+}
+
+test "a check can't bring back what was removed" {
+  found = review_of([delete, "step Verify\n  checks image = present", stop])
+  expect found.steps.map(step => step.unmet.size) == [0, 1, 0] and not found.passes()
+}

@@ -66,12 +66,9 @@ pub fn roll_back(facts: [Fact], from: State, plan: [Action]) -> Outcome {
 
 fn unrestored(facts: [Fact], state: State) -> List<UnmetNeed> {
   var found = List<UnmetNeed>()
-  for id, fact in facts {
+  for fact in facts {
     if not fact.is_protected { continue }
-    start = fact.start[0]
-    if state.unmet(Need { fact: id, values: [start.value], line: start.line }) is some(unmet) {
-      found.push(unmet)
-    }
+    if state.unmet(fact.start[0].as_need()) is some(unmet) { found.push(unmet) }
   }
 
   found

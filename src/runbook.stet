@@ -15,6 +15,8 @@ pub data Fact {
 pub data Step {
   action: Action,
   is_atomic: Bool = false,
+  // What the step verifies. It only succeeds if these facts had these values as it began.
+  checks: List<Assignment> = [],
   // What a failure may leave behind, besides a part of the step's own changes.
   leaves: List<Assignment> = [],
   // The `on failure` actions, which only run if this step fails.
@@ -33,5 +35,8 @@ pub data Need { fact: FactId, values: List<Text>, line: Int }
 // A line that gives a fact a value. It says where it came from, so that a report can blame it.
 pub data Assignment { fact: FactId, value: Text, line: Int, source: Source }
 
+// The need for the fact to have just this value.
+pub fn Assignment.as_need(self) -> Need { Need { fact: @fact, values: [@value], line: @line } }
+
 // Each number is that of a step.
-pub type Source = start | step(Int) | failure(Int) | rollback(Int)
+pub type Source = start | check(Int) | step(Int) | failure(Int) | rollback(Int)

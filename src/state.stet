@@ -19,7 +19,10 @@ fn State.maybe_set(edit self, changes: [Assignment]) {
   for change in changes { @facts[change.fact].push(change) }
 }
 
-pub fn State.complete(edit self, step: Step) { @set(step.action.sets) }
+pub fn State.complete(edit self, step: Step) {
+  @set(step.checks)
+  @set(step.action.sets)
+}
 
 pub fn State.after_failure(self, step: Step) -> State {
   var failed = self

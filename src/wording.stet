@@ -30,6 +30,7 @@ fn blame(unmet: UnmetNeed) -> Text {
 fn origin(source: Source) -> Text {
   match source {
     :start => "from the start"
+    :check(number) => "checked by step {number}"
     :step(number) => "set by step {number}"
     :failure(number) => "left by the failure of step {number}"
     :rollback(number) => "set by the rollback of step {number}"
