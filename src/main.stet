@@ -2,13 +2,19 @@ import cli
 import io
 import system { unquoted_line }
 import ./parse
-import ./report { report }
+import ./report { report, step_report }
 import ./review { review }
+import ./walkthrough { walkthrough }
 
 // Checks that a runbook's rollback restores service, whichever step fails.
-data Options { file: cli.FileOrDash }
+data Options {
+  file: cli.FileOrDash,
+  step: StepNumber?,  // walk through the rollback after step N fails
+}
 
-Options is cli.Cli { file as "FILE" }
+type StepNumber = Int where it >= 1, "steps are numbered from 1"
+
+Options is cli.Cli { file as "FILE", step as "--step N" }
 
 const exit_passed: u8 = 0
 const exit_failed: u8 = 1
@@ -27,8 +33,17 @@ fn main() -> u8 {
     return io.report(exit_not_checked, "{name}{unquoted_line("{place}: {e.message}")}")
   }
 
+  if options.step is some(number) and number > book.steps.size {
+    return io.report(exit_not_checked, "{name}: there is no step {number}")
+  }
+
   found = review(book)
-  io.with_stdout(add => add(report(book, found))) catch e {
+  output = match options.step {
+    some(number) => "{walkthrough(book, number - 1)}\n{step_report(book, found, number - 1)}"
+    none => report(book, found)
+  }
+
+  io.with_stdout(add => add(output)) catch e {
     return io.report(exit_not_checked, "the report is incomplete: {e}")
   }
 

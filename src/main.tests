@@ -2,6 +2,7 @@ import server/scenarios { CommandResult, run_command, write_file }
 
 const router: [u8] = embed "../examples/router.runbook"
 const router_report: [u8] = embed "../test/golden/router.txt"
+const router_step_2: [u8] = embed "../test/golden/router-step-2.txt"
 const database: [u8] = embed "../examples/database.runbook"
 const database_report: [u8] = embed "../test/golden/database.txt"
 
@@ -40,5 +41,17 @@ test "a runbook that can't be read exits with 2, and says where" with scenarios 
     expect run_command("none")
       == CommandResult { exit_code: 2, stderr: "none: no such file or folder\n" }
     expect run_command("").exit_code == 2
+  })
+}
+
+test "--step walks through one failure, and exits as the whole runbook does" with scenarios {
+  with_tool(() => {
+    expect run_command("router --step 2")
+      == CommandResult { exit_code: 1, stdout: router_step_2.utf8_lossy() }
+    expect run_command("router --step 1").exit_code == 1
+    expect run_command("database --step 4").exit_code == 0
+    expect run_command("router --step 5")
+      == CommandResult { exit_code: 2, stderr: "router: there is no step 5\n" }
+    expect run_command("router --step 0").exit_code == 2
   })
 }

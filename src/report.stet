@@ -16,14 +16,21 @@ table label(verdict: Verdict) -> Str {
 pub fn report(book: Runbook, found: Review) -> Text {
   var out = ""
   if book.title is some(title) { out.add("{title}\n\n") }
-  for index, step in book.steps {
-    add_heading(edit out, book.facts, index + 1, step, found.steps[index])
-    add_outcomes(edit out, book.facts, found.steps[index])
-    out.add("\n")
-  }
-
+  for index in 0..book.steps.size { out.add(step_entry(book, found, index)) }
   out.add("If every step succeeds: {wording.readings(book.facts, found.finish)}\n\n")
   out + summary(book, found)
+}
+
+// The same, with just one step's entry.
+pub fn step_report(book: Runbook, found: Review, index: Size) -> Text {
+  step_entry(book, found, index) + summary(book, found)
+}
+
+fn step_entry(book: Runbook, found: Review, index: Size) -> Text {
+  var out = ""
+  add_heading(edit out, book.facts, index + 1, book.steps[index], found.steps[index])
+  add_outcomes(edit out, book.facts, found.steps[index])
+  out + "\n"
 }
 
 fn add_heading(edit out: Text, facts: [Fact], number: Int, step: Step, found: StepReview) {

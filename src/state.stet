@@ -56,8 +56,10 @@ pub fn State.values(self, fact: FactId) -> List<Text> {
   Set.of(@facts[fact].map(held => held.value)).keys()
 }
 
-// A fact as it is shown to a person. It is uncertain if it has several values.
+// A fact as it is shown to a person.
 pub data Reading { fact: FactId, values: List<Text> }
+
+pub fn Reading.is_uncertain(self) -> Bool { @values.size > 1 }
 
 // The customer's state is that of the protected facts.
 pub fn State.customer(self, facts: [Fact]) -> List<Reading> {

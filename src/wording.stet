@@ -1,20 +1,24 @@
 // The phrases that reports are made of.
 
-import ./runbook { Fact, Source }
+import ./runbook { Fact, FactId, Source }
 import ./state { Reading, UnmetNeed }
 
+pub fn equation(facts: [Fact], fact: FactId, values: [Text]) -> Text {
+  "{facts[fact].name} = {values.join(" or ")}"
+}
+
 pub fn readings(facts: [Fact], shown: [Reading]) -> Text {
-  shown
-    .map(reading => {
-      doubt = if reading.values.size > 1 { " (uncertain)" } else { "" }
-      "{facts[reading.fact].name} = {reading.values.join(" or ")}{doubt}"
-    })
-    .join(", ")
+  parts = shown.map(reading => {
+    doubt = if reading.is_uncertain() { " (uncertain)" } else { "" }
+    "{equation(facts, reading.fact, reading.values)}{doubt}"
+  })
+
+  parts.join(", ")
 }
 
 pub fn unmet_need(facts: [Fact], unmet: UnmetNeed) -> Text {
   need = unmet.need
-  "Line {need.line} needs {facts[need.fact].name} = {need.values.join(" or ")}, but {blame(unmet)}."
+  "Line {need.line} needs {equation(facts, need.fact, need.values)}, but {blame(unmet)}."
 }
 
 pub fn unrestored_fact(facts: [Fact], unmet: UnmetNeed) -> Text {
