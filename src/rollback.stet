@@ -1,6 +1,7 @@
 // Follows a rollback through every run that it could have. A run ends at the first need that isn't
 // met, since the technician can't go on from there.
 
+import ./meaning { comes_back, is_restored }
 import ./runbook { Action, Fact, Need, Step }
 import ./state { Reading, State, UnmetNeed }
 
@@ -26,18 +27,50 @@ pub data Stop { action_title: Text, unmet: UnmetNeed, customer: List<Reading> }
 pub data Progress { state: State?, stops: List<Stop> = [] }
 
 pub fn Progress.perform(edit self, action: Action, facts: [Fact]) {
-  for need in action.needs { @meet(need, action.title, facts) }
+  claim @stops.size >= old @stops.size
+  claim if (old @state) is some(before) {
+    if before.always_allows(action.needs) {
+      @stops.size == old @stops.size
+        and @state is some(after)
+        and after.is_changed_from(before, action.sets)
+    } else {
+      @stops.size > old @stops.size
+    }
+  }
+
+  for at, need in action.needs {
+    invariant @stops.size >= old @stops.size
+    invariant if (old @state) is some(before) {
+      if every met in action.needs[..at] { before.always_meets(met) } {
+        @stops.size == old @stops.size and @state == before
+      } else {
+        @stops.size > old @stops.size and not before.always_allows(action.needs)
+      }
+    }
+
+    @meet(need, action.title, facts)
+  }
+
   if edit @state is some(state) { state.set(action.sets) }
 }
 
 // Parts the runs that meet a need from those that get stuck on it.
 fn Progress.meet(edit self, need: Need, action_title: Str, facts: [Fact]) {
+  claim @stops.size >= old @stops.size
+  claim if (old @state) is some(before) {
+    need.fact < before.facts.size
+      and if before.always_meets(need) {
+        @stops.size == old @stops.size and @state == before
+      } else {
+        @stops.size > old @stops.size
+      }
+  }
+
   edit state = @state else return
   unmet = state.unmet(need) else return
   var stuck = copy state
   stuck.facts[need.fact] = unmet.culprits
-  state.assume(need)
-  if unmet.is_certain { @state = none }
+  if unmet.is_certain { @state = none } else { state.assume(need) }
   @stops.push(Stop { action_title, unmet, customer: stuck.customer(facts) })
 }
 
@@ -53,9 +86,32 @@ pub data Outcome {
 
 pub fn Outcome.restores_service(self) -> Bool { @stops.is_empty() and @unrestored.is_empty() }
 
+// Whether a rollback works, whichever of its possible values each fact has.
+pub spec fn always_comes_back(facts: [Fact], state: State, plan: [Action]) -> Bool {
+  every fact in 0..state.facts.size {
+    every held in state.facts[fact] { comes_back(facts, plan, fact, held.value) }
+  }
+}
+
 pub fn roll_back(facts: [Fact], from: State, plan: [Action]) -> Outcome {
+  require from.facts.size == facts.size
+  claim result.restores_service() == always_comes_back(facts, from, plan)
+
   var progress = Progress { state: from }
-  for action in plan { progress.perform(action, facts) }
+  for at, action in plan {
+    invariant if progress.stops.is_empty() {
+      progress.state is some(state)
+        and state.facts.size == facts.size
+        and always_comes_back(facts, from, plan) == always_comes_back(facts, state, plan[at..])
+    } else {
+      not always_comes_back(facts, from, plan)
+    }
+
+    spec before = progress.state else from
+    progress.perform(action, facts)
+    proof first_action(facts, plan[at..], before, progress.state else from)
+  }
+
   Outcome {
     before: from.customer(facts),
     after: progress.state.map(state => state.customer(facts)),
@@ -64,11 +120,27 @@ pub fn roll_back(facts: [Fact], from: State, plan: [Action]) -> Outcome {
   }
 }
 
+// A rollback works if its first action can run, and the rest works from where that leaves things.
+proof fn first_action(facts: [Fact], plan: [Action], before: State, after: State) {
+  require plan.size > 0
+  claim if not before.always_allows(plan[0].needs) {
+    not always_comes_back(facts, before, plan)
+  } else if after.is_changed_from(before, plan[0].sets) {
+    always_comes_back(facts, before, plan) == always_comes_back(facts, after, plan[1..])
+  }
+}
+
 fn unrestored(facts: [Fact], state: State) -> List<UnmetNeed> {
+  require state.facts.size == facts.size
+  claim result.is_empty() == every id in 0..facts.size {
+    every held in state.facts[id] { is_restored(facts[id], held.value) }
+  }
+
   var found = List<UnmetNeed>()
-  for fact in facts {
+  for id, fact in facts {
     if not fact.is_protected { continue }
-    if state.unmet(fact.start[0].as_need()) is some(unmet) { found.push(unmet) }
+    goal = Need { fact: id, values: [fact.start[0].value], line: fact.start[0].line }
+    if state.unmet(goal) is some(unmet) { found.push(unmet) }
   }
 
   found

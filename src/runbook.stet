@@ -9,8 +9,11 @@ pub data Fact {
   name: Text,
   is_protected: Bool,
   // The values that it may start with. A protected fact has exactly one.
-  start: List<Assignment>,
+  start: Candidates,
 }
+
+// The assignments that may be in force for one fact. A fact always has some value.
+pub type Candidates = List<Assignment> where it.size > 0
 
 pub data Step {
   action: Action,

@@ -1,16 +1,29 @@
 // What the checker knows about the system at one moment. Facts change independently of each other,
 // so keeping each fact's possible values loses nothing: any combination of them can happen.
 
-import ./runbook { Assignment, Fact, FactId, Need, Step }
+import ./meaning { allows, last_change }
+import ./runbook { Assignment, Candidates, Fact, FactId, Need, Step }
 
 // For each fact, the lines that may have been the last to give it a value. The fact is known if
 // they all agree, and uncertain otherwise.
-pub data State { facts: List<List<Assignment>> }
+pub data State { facts: List<Candidates> }
 
 pub fn State.at_start(facts: [Fact]) -> State { State { facts: facts.map(fact => fact.start) } }
 
+pub spec fn State.is_changed_from(self, before: State, changes: [Assignment]) -> Bool {
+  @facts.size == before.facts.size and every fact in 0..@facts.size {
+    if last_change(changes, fact) is some(change) {
+      @facts[fact] == [change]
+    } else {
+      @facts[fact] == before.facts[fact]
+    }
+  }
+}
+
 // The changes have certainly been made, in order.
 pub fn State.set(edit self, changes: [Assignment]) {
+  claim @is_changed_from(old self, changes)
+
   for change in changes { @facts[change.fact] = [change] }
 }
 
@@ -35,12 +48,25 @@ pub fn State.after_failure(self, step: Step) -> State {
 pub data UnmetNeed {
   need: Need,
   // The lines that may have given the fact a value that won't do.
-  culprits: List<Assignment>,
+  culprits: Candidates,
   // False if the need is still met in some runs.
   is_certain: Bool,
 }
 
+pub spec fn State.always_meets(self, need: Need) -> Bool {
+  need.fact < @facts.size and every held in @facts[need.fact] { need.values.has(held.value) }
+}
+
+pub spec fn State.always_allows(self, needs: [Need]) -> Bool {
+  every fact in 0..@facts.size {
+    every held in @facts[fact] { allows(needs, fact, held.value) }
+  }
+}
+
 pub fn State.unmet(self, need: Need) -> UnmetNeed? {
+  claim need.fact < @facts.size
+  claim (result is none) == @always_meets(need)
+
   culprits = @facts[need.fact].filter(held => not need.values.has(held.value))
   if culprits.is_empty() { return none }
   UnmetNeed { need, is_certain: culprits.size == @facts[need.fact].size, culprits }
