@@ -31,3 +31,82 @@ pub spec fn comes_back(facts: [Fact], plan: [Action], fact: Int, value: Text) ->
   allows(action.needs, fact, value)
     and comes_back(facts, plan[1..], fact, value_after(action.sets, fact, value))
 }
+
+// The last change to this fact by steps that have all succeeded. A check that has passed leaves
+// its fact with the value that it looked for.
+pub spec fn last_change_by(done: [Step], fact: Int) -> Assignment? {
+  last = done.last() else return none
+  last_change(last.action.sets, fact)
+    else last_change(last.checks, fact)
+    else last_change_by(done[..done.size - 1], fact)
+}
+
+pub spec fn value_after_steps(done: [Step], fact: Int, start: Text) -> Text {
+  if last_change_by(done, fact) is some(change) { change.value } else { start }
+}
+
+// The changes of which a failure may have made any.
+pub spec fn partial_changes(failed: Step) -> [Assignment] {
+  if failed.is_atomic { failed.leaves } else { failed.action.sets + failed.leaves }
+}
+
+pub spec fn undo_actions(done: [Step]) -> [Action] {
+  first = done.first() else return []
+  undo_actions(done[1..]) + first.undos
+}
+
+pub spec fn failure_actions(done: [Step], failed: Step) -> [Action] {
+  own = if failed.is_atomic { failed.cleanups } else { failed.cleanups + failed.undos }
+  own + undo_actions(done)
+}
+
+// Whether a rollback works once these steps have succeeded, whatever value each fact started with.
+pub spec fn works_after(facts: [Fact], done: [Step], plan: [Action]) -> Bool {
+  every fact in 0..facts.size {
+    every start in facts[fact].start {
+      comes_back(facts, plan, fact, value_after_steps(done, fact, start.value))
+    }
+  }
+}
+
+// When a step fails, each fact either has the value that it had, or one that the step gave it.
+pub spec fn survives_failure(facts: [Fact], done: [Step], failed: Step) -> Bool {
+  plan = failure_actions(done, failed)
+  works_after(facts, done, plan) and every change in partial_changes(failed) {
+    comes_back(facts, plan, change.fact, change.value)
+  }
+}
+
+pub spec fn can_back_out(facts: [Fact], done: [Step]) -> Bool {
+  works_after(facts, done, undo_actions(done))
+}
+
+pub spec fn is_reversible(book: Runbook, index: Int) -> Bool {
+  0 <= index < book.steps.size
+    and survives_failure(book.facts, book.steps[..index], book.steps[index])
+    and can_back_out(book.facts, book.steps[..index + 1])
+}
+
+pub spec fn is_warned(book: Runbook, index: Int) -> Bool {
+  any earlier in 0..book.steps.size { earlier <= index and book.steps[earlier].is_announced }
+}
+
+// Whether a step's own needs are met in every run, and each of its checks can pass in some run.
+pub spec fn can_begin(facts: [Fact], done: [Step], step: Step) -> Bool {
+  (every need in step.action.needs {
+    need.fact < facts.size and every start in facts[need.fact].start {
+      need.values.has(value_after_steps(done, need.fact, start.value))
+    }
+  })
+    and (every check in step.checks {
+      check.fact < facts.size and any start in facts[check.fact].start {
+        value_after_steps(done, check.fact, start.value) == check.value
+      }
+    })
+}
+
+pub spec fn is_acceptable(book: Runbook, index: Int) -> Bool {
+  0 <= index < book.steps.size
+    and can_begin(book.facts, book.steps[..index], book.steps[index])
+    and (is_reversible(book, index) or is_warned(book, index))
+}

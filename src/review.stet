@@ -1,7 +1,8 @@
 // Considers failure at every step of a runbook, and gives each step its verdict.
 
-import ./rollback { Outcome, plan_after_failure, plan_after_success, roll_back }
-import ./runbook { Fact, Runbook, Step }
+import ./meaning
+import ./rollback { Outcome, always_comes_back, plan_after_failure, plan_after_success, roll_back }
+import ./runbook { Action, Assignment, Fact, Runbook, Step }
 import ./state { Reading, State, UnmetNeed }
 
 pub data Review {
@@ -37,30 +38,32 @@ table verdict(is_reversible: Bool, is_warned: Bool, had_way_back: Bool) -> Verdi
   false | false | false => :past_unannounced
 }
 
-pub fn Review.passes(self) -> Bool {
-  @steps.all(step => step.unmet.is_empty() and step.verdict.is_acceptable)
-}
+pub fn Review.passes(self) -> Bool { @steps.all(step => step.is_acceptable()) }
 
-// Unlike a need, a check may be in doubt, since settling the doubt is its job.
-fn unmet_needs(state: State, step: Step) -> List<UnmetNeed> {
-  doubtful_checks = step.checks.filter_map(check => state.unmet(check.as_need()))
-  step.action.needs.filter_map(need => state.unmet(need))
-    + doubtful_checks.filter(unmet => unmet.is_certain)
-}
+fn StepReview.is_acceptable(self) -> Bool { @unmet.is_empty() and @verdict.is_acceptable }
 
 // A step whose needs are in doubt is still followed, so that one run shows the later problems too.
 pub fn review(book: Runbook) -> Review {
+  claim result.steps.size == book.steps.size
+  claim every index, step in result.steps {
+    (step.verdict == :reversible) == meaning.is_reversible(book, index)
+  }
+
+  claim result.passes() == every index in 0..book.steps.size { meaning.is_acceptable(book, index) }
+
   var state = State.at_start(book.facts), steps = List<StepReview>(), is_warned = false
   for index, step in book.steps {
-    unmet = unmet_needs(state, step)
-    failure = roll_back(
-      book.facts,
-      state.after_failure(step),
-      plan_after_failure(book.steps[..index], step),
-    )
+    invariant state.is_after(book.facts, book.steps[..index])
+    invariant is_warned == meaning.is_warned(book, index - 1)
+    invariant steps.size == index and every at, earlier in steps {
+      (earlier.verdict == :reversible) == meaning.is_reversible(book, at)
+        and earlier.is_acceptable() == meaning.is_acceptable(book, at)
+    }
 
+    unmet = unmet_needs(book.facts, book.steps[..index], state, step)
+    failure = after_failure(book.facts, book.steps[..index], state, step)
     state.complete(step)
-    back_out = roll_back(book.facts, state, plan_after_success(book.steps[..index + 1]))
+    back_out = after_success(book.facts, book.steps[..index + 1], state)
 
     is_reversible = failure.restores_service() and back_out.restores_service()
     is_warned = is_warned or step.is_announced
@@ -74,4 +77,52 @@ pub fn review(book: Runbook) -> Review {
   }
 
   Review { steps, finish: state.customer(book.facts) }
+}
+
+// Unlike a need, a check may be in doubt, since settling the doubt is its job.
+fn unmet_needs(facts: [Fact], done: [Step], state: State, step: Step) -> List<UnmetNeed> {
+  proved require state.is_after(facts, done)
+  claim result.is_empty() == meaning.can_begin(facts, done, step)
+
+  doubtful_checks = step.checks.filter_map(check => state.unmet(check.as_need()))
+  step.action.needs.filter_map(need => state.unmet(need))
+    + doubtful_checks.filter(unmet => unmet.is_certain)
+}
+
+fn after_failure(facts: [Fact], done: [Step], state: State, step: Step) -> Outcome {
+  proved require state.is_after(facts, done)
+  claim result.restores_service() == meaning.survives_failure(facts, done, step)
+
+  plan = plan_after_failure(done, step)
+  failed = state.after_failure(step)
+  proof works_after_steps(facts, done, state, plan)
+  proof works_after_any_part(facts, state, meaning.partial_changes(step), failed, plan)
+  roll_back(facts, failed, plan)
+}
+
+fn after_success(facts: [Fact], done: [Step], state: State) -> Outcome {
+  proved require state.is_after(facts, done)
+  claim result.restores_service() == meaning.can_back_out(facts, done)
+
+  plan = plan_after_success(done)
+  proof works_after_steps(facts, done, state, plan)
+  roll_back(facts, state, plan)
+}
+
+proof fn works_after_steps(facts: [Fact], done: [Step], state: State, plan: [Action]) {
+  require state.is_after(facts, done)
+  claim always_comes_back(facts, state, plan) == meaning.works_after(facts, done, plan)
+}
+
+proof fn works_after_any_part(
+  facts: [Fact],
+  before: State,
+  changes: [Assignment],
+  failed: State,
+  plan: [Action],
+) {
+  require failed.is_widened_from(before, changes)
+  claim always_comes_back(facts, failed, plan)
+    == (always_comes_back(facts, before, plan)
+      and every change in changes { meaning.comes_back(facts, plan, change.fact, change.value) })
 }

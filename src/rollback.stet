@@ -1,19 +1,28 @@
 // Follows a rollback through every run that it could have. A run ends at the first need that isn't
 // met, since the technician can't go on from there.
 
-import ./meaning { comes_back, is_restored }
+import ./meaning { comes_back, failure_actions, is_restored, undo_actions }
 import ./runbook { Action, Fact, Need, Step }
 import ./state { Reading, State, UnmetNeed }
 
 // The actions that back out of steps that have all succeeded: the latest step's come first.
 pub fn plan_after_success(done: [Step]) -> List<Action> {
+  claim result == undo_actions(done)
+
   var plan = List<Action>()
-  for step in reverse done { plan.extend(step.undos) }
+  for at, step in reverse done {
+    invariant plan == undo_actions(done[at..])
+
+    plan.extend(step.undos)
+  }
+
   plan
 }
 
 // An atomic step that failed has made no changes, so its own undo isn't run.
 pub fn plan_after_failure(done: [Step], failed: Step) -> List<Action> {
+  claim result == failure_actions(done, failed)
+
   var plan = failed.cleanups
   if not failed.is_atomic { plan.extend(failed.undos) }
   plan.append(plan_after_success(done))

@@ -1,7 +1,7 @@
 // What the checker knows about the system at one moment. Facts change independently of each other,
 // so keeping each fact's possible values loses nothing: any combination of them can happen.
 
-import ./meaning { allows, last_change }
+import ./meaning { allows, last_change, last_change_by, partial_changes }
 import ./runbook { Assignment, Candidates, Fact, FactId, Need, Step }
 
 // For each fact, the lines that may have been the last to give it a value. The fact is known if
@@ -27,9 +27,34 @@ pub fn State.set(edit self, changes: [Assignment]) {
   for change in changes { @facts[change.fact] = [change] }
 }
 
+pub spec fn State.is_widened_from(self, before: State, changes: [Assignment]) -> Bool {
+  @facts.size == before.facts.size
+    and every change in changes {
+      change.fact < @facts.size and @facts[change.fact].has(change)
+    }
+    and every fact in 0..@facts.size {
+      every held in before.facts[fact] { @facts[fact].has(held) } and every held in @facts[fact] {
+        before.facts[fact].has(held) or (held.fact == fact and changes.has(held))
+      }
+    }
+}
+
 // Any of the changes may have been made.
 fn State.maybe_set(edit self, changes: [Assignment]) {
+  claim @is_widened_from(old self, changes)
+
   for change in changes { @facts[change.fact].push(change) }
+}
+
+// Whether this is the state once these steps have succeeded.
+pub spec fn State.is_after(self, facts: [Fact], done: [Step]) -> Bool {
+  @facts.size == facts.size and every fact in 0..facts.size {
+    if last_change_by(done, fact) is some(change) {
+      @facts[fact] == [change]
+    } else {
+      @facts[fact] == facts[fact].start
+    }
+  }
 }
 
 pub fn State.complete(edit self, step: Step) {
@@ -38,6 +63,8 @@ pub fn State.complete(edit self, step: Step) {
 }
 
 pub fn State.after_failure(self, step: Step) -> State {
+  claim result.is_widened_from(self, partial_changes(step))
+
   var failed = self
   if not step.is_atomic { failed.maybe_set(step.action.sets) }
   failed.maybe_set(step.leaves)
@@ -66,6 +93,9 @@ pub spec fn State.always_allows(self, needs: [Need]) -> Bool {
 pub fn State.unmet(self, need: Need) -> UnmetNeed? {
   claim need.fact < @facts.size
   claim (result is none) == @always_meets(need)
+  claim if result is some(unmet) {
+    unmet.is_certain == every held in @facts[need.fact] { not need.values.has(held.value) }
+  }
 
   culprits = @facts[need.fact].filter(held => not need.values.has(held.value))
   if culprits.is_empty() { return none }
