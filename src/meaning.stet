@@ -6,6 +6,8 @@ import ./runbook { Action, Assignment, Fact, Need, Runbook, Step }
 
 // The last of the changes that is to this fact.
 pub spec fn last_change(changes: [Assignment], fact: Int) -> Assignment? {
+  claim if result is some(change) { change.fact == fact and changes.has(change) }
+
   last = changes.last() else return none
   if last.fact == fact { last } else { last_change(changes[..changes.size - 1], fact) }
 }

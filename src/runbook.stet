@@ -8,9 +8,9 @@ pub data Runbook { title: Text? = none, facts: List<Fact> = [], steps: List<Step
 pub data Fact {
   name: Text,
   is_protected: Bool,
-  // The values that it may start with. A protected fact has exactly one.
+  // The values that it may start with.
   start: Candidates,
-}
+} where not is_protected or start.size == 1
 
 // The assignments that may be in force for one fact. A fact always has some value.
 pub type Candidates = List<Assignment> where it.size > 0
