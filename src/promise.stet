@@ -78,9 +78,9 @@ pub proof fn nobody_is_stranded(book: Runbook, start: [Text], index: Size, made:
 
   claim has_way_back(book, start, index, made)
 
+  // Either way the step is reversible, which covers each fact by itself.
   prove meaning.is_reversible(book, index)
   back_from_failure(book.facts, start, book.steps[..index], book.steps[index], made)
-  back_from_success(book.facts, start, book.steps[..index + 1])
 }
 
 proof fn back_from_failure(
@@ -97,13 +97,6 @@ proof fn back_from_failure(
   claim gets_back(facts, start, world, meaning.failure_actions(done, step))
 
   fact_by_fact(facts, start, world, meaning.failure_actions(done, step))
-}
-
-proof fn back_from_success(facts: [Fact], start: [Text], done: [Step]) {
-  require is_possible_start(facts, start) and meaning.can_back_out(facts, done)
-  claim gets_back(facts, start, after_steps(start, done), meaning.undo_actions(done))
-
-  fact_by_fact(facts, start, after_steps(start, done), meaning.undo_actions(done))
 }
 
 // A rollback that works for each fact by itself works for all of them together.

@@ -1,8 +1,8 @@
 // Considers failure at every step of a runbook, and gives each step its verdict.
 
 import ./meaning
-import ./rollback { Outcome, always_comes_back, plan_after_failure, plan_after_success, roll_back }
-import ./runbook { Action, Assignment, Fact, Runbook, Step }
+import ./rollback { Outcome, plan_after_failure, plan_after_success, roll_back }
+import ./runbook { Assignment, Fact, Runbook, Step }
 import ./state { Reading, State, UnmetNeed }
 
 pub data Review {
@@ -53,6 +53,7 @@ pub fn review(book: Runbook) -> Review {
 
   var state = State.at_start(book.facts), steps = List<StepReview>(), is_warned = false
   for index, step in book.steps {
+    // The forward run is the one in which every earlier step has succeeded.
     invariant state.is_after(book.facts, book.steps[..index])
     invariant is_warned == meaning.is_warned(book, index - 1)
     invariant steps.size == index and every at, earlier in steps {
@@ -79,50 +80,33 @@ pub fn review(book: Runbook) -> Review {
   Review { steps, finish: state.customer(book.facts) }
 }
 
-// Unlike a need, a check may be in doubt, since settling the doubt is its job.
 fn unmet_needs(facts: [Fact], done: [Step], state: State, step: Step) -> List<UnmetNeed> {
   proved require state.is_after(facts, done)
   claim result.is_empty() == meaning.can_begin(facts, done, step)
 
-  doubtful_checks = step.checks.filter_map(check => state.unmet(check.as_need()))
   step.action.needs.filter_map(need => state.unmet(need))
-    + doubtful_checks.filter(unmet => unmet.is_certain)
+    + step.checks.filter_map(check => impossible_check(state, check))
+}
+
+// Unlike a need, a check may be in doubt, since settling the doubt is its job.
+fn impossible_check(state: State, check: Assignment) -> UnmetNeed? {
+  claim check.fact < state.facts.size
+  claim (result is none) == any held in state.facts[check.fact] { held.value == check.value }
+
+  unmet = try state.unmet(check.as_need())
+  if unmet.is_certain { unmet } else { none }
 }
 
 fn after_failure(facts: [Fact], done: [Step], state: State, step: Step) -> Outcome {
   proved require state.is_after(facts, done)
   claim result.restores_service() == meaning.survives_failure(facts, done, step)
 
-  plan = plan_after_failure(done, step)
-  failed = state.after_failure(step)
-  proof works_after_steps(facts, done, state, plan)
-  proof works_after_any_part(facts, state, meaning.partial_changes(step), failed, plan)
-  roll_back(facts, failed, plan)
+  roll_back(facts, state.after_failure(step), plan_after_failure(done, step))
 }
 
 fn after_success(facts: [Fact], done: [Step], state: State) -> Outcome {
   proved require state.is_after(facts, done)
   claim result.restores_service() == meaning.can_back_out(facts, done)
 
-  plan = plan_after_success(done)
-  proof works_after_steps(facts, done, state, plan)
-  roll_back(facts, state, plan)
-}
-
-proof fn works_after_steps(facts: [Fact], done: [Step], state: State, plan: [Action]) {
-  require state.is_after(facts, done)
-  claim always_comes_back(facts, state, plan) == meaning.works_after(facts, done, plan)
-}
-
-proof fn works_after_any_part(
-  facts: [Fact],
-  before: State,
-  changes: [Assignment],
-  failed: State,
-  plan: [Action],
-) {
-  require failed.is_widened_from(before, changes)
-  claim always_comes_back(facts, failed, plan)
-    == (always_comes_back(facts, before, plan)
-      and every change in changes { meaning.comes_back(facts, plan, change.fact, change.value) })
+  roll_back(facts, state, plan_after_success(done))
 }

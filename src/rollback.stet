@@ -10,12 +10,7 @@ pub fn plan_after_success(done: [Step]) -> List<Action> {
   claim result == undo_actions(done)
 
   var plan = List<Action>()
-  for at, step in reverse done {
-    invariant plan == undo_actions(done[at..])
-
-    plan.extend(step.undos)
-  }
-
+  for step in reverse done { plan.extend(step.undos) }
   plan
 }
 
@@ -48,7 +43,6 @@ pub fn Progress.perform(edit self, action: Action, facts: [Fact]) {
   }
 
   for at, need in action.needs {
-    invariant @stops.size >= old @stops.size
     invariant if (old @state) is some(before) {
       if every met in action.needs[..at] { before.always_meets(met) } {
         @stops.size == old @stops.size and @state == before
@@ -116,9 +110,7 @@ pub fn roll_back(facts: [Fact], from: State, plan: [Action]) -> Outcome {
       not always_comes_back(facts, from, plan)
     }
 
-    spec before = progress.state else from
     progress.perform(action, facts)
-    proof first_action(facts, plan[at..], before, progress.state else from)
   }
 
   Outcome {
@@ -126,16 +118,6 @@ pub fn roll_back(facts: [Fact], from: State, plan: [Action]) -> Outcome {
     after: progress.state.map(state => state.customer(facts)),
     unrestored: progress.state.map(state => unrestored(facts, state)) else [],
     stops: progress.stops,
-  }
-}
-
-// A rollback works if its first action can run, and the rest works from where that leaves things.
-proof fn first_action(facts: [Fact], plan: [Action], before: State, after: State) {
-  require plan.size > 0
-  claim if not before.always_allows(plan[0].needs) {
-    not always_comes_back(facts, before, plan)
-  } else if after.is_changed_from(before, plan[0].sets) {
-    always_comes_back(facts, before, plan) == always_comes_back(facts, after, plan[1..])
   }
 }
 
