@@ -13,3 +13,15 @@
 4. The state that is printed for a failure leaves out nothing that could happen to the customer.
 5. When a rollback depends on something that is gone, I'm told which action needs it and which line removed it.
 6. A line that the checker doesn't understand is refused, and never skipped.
+
+## Other rules that a user would notice
+- A step's own need that is in doubt, or a check that can't succeed, fails the runbook even after an announcement. The later steps are still reviewed, as if that step had gone ahead.
+- A need says nothing new about a fact on the way forward. Only `sets` and `checks` make an uncertain fact known.
+- If an action sets one fact several times, the last value stands, and a failed step may stop at any of them.
+- A step can check each fact only once.
+- Facts that aren't protected needn't be restored, and a runbook that succeeds may end with protected facts changed.
+- An announcement on a step that is reversible is pointed out, but isn't an error.
+- If the way back is lost, regained and lost again, each loss is marked as a point of no return.
+- The rollback after a step succeeds is only printed if it doesn't restore service.
+- With `--step`, the summary and the exit code are still those of the whole runbook.
+- Reading stops at the first mistake. A runbook with no steps, a fact that isn't declared, a comment at the end of an equation, and any control character or direction mark other than a tab or a line ending are all mistakes.
