@@ -3,9 +3,11 @@
 
 import random
 import ./parse { parse }
+import ./report { report }
 import ./review { review }
 import ./rollback { Outcome }
-import ./state { Reading }
+import ./state { Reading, UnmetNeed }
+import ./walkthrough { walkthrough }
 
 // Facts f0 and f1 are protected, and f2 and f3 aren't.
 const fact_count = 4
@@ -45,6 +47,13 @@ fn Author.clauses(edit self, keyword: Str, max_count: Int, max_values: Int) -> L
   })
 }
 
+// A step can check each fact only once.
+fn Author.checks(edit self) -> List<Clause> {
+  var facts = List.filled_by(fact_count, fact => fact)
+  @rng.shuffle(edit facts)
+  facts.first_items(@rng.below(3)).map(fact => @clause("  checks", fact, 1))
+}
+
 fn Author.task(edit self, heading: Str, indent: Str) -> Task {
   @lines.push("{heading} Title")
   Task { needs: @clauses("{indent}needs", 2, 3), sets: @clauses("{indent}sets", 3, 1) }
@@ -61,7 +70,7 @@ fn Author.stage(edit self) -> Stage {
     task: @task("step", "  "),
     is_atomic: @flag("atomic", 3),
     is_announced: @flag("point of no return", 6),
-    checks: @clauses("  checks", 1, 1),
+    checks: @checks(),
     leaves: @clauses("  leaves", 1, 2),
     cleanups: List.filled_by(@rng.below(2), _ => @task("  on failure", "    ")),
     undos: List.filled_by(@rng.below(3), _ => @task("  undo", "    ")),
@@ -117,6 +126,13 @@ fn expect_customer(readings: [Reading], worlds: [World]) {
   }
 }
 
+// The lines to blame are those that gave the fact its value, in the worlds where it won't do.
+fn expect_blame(unmet: UnmetNeed, worlds: [World]) {
+  held = worlds.map(world => world[unmet.need.fact])
+  expect Set.of(unmet.culprits.map(culprit => (culprit.value, culprit.line)))
+    == Set.of(held.filter(((value, _)) => not unmet.need.values.has(value)))
+}
+
 // Returns whether every run restores service.
 fn expect_outcome(outcome: Outcome, worlds: [World], tasks: [Task], start: World) -> Bool {
   runs = worlds.map(world => act_out(world, tasks))
@@ -143,7 +159,21 @@ fn expect_outcome(outcome: Outcome, worlds: [World], tasks: [Task], start: World
   }
 
   expect outcome.unrestored.map(unmet => unmet.need.fact) == lost
+  for unmet in outcome.unrestored { expect_blame(unmet, finished) }
   finished.size == runs.size and lost.is_empty()
+}
+
+// All that can be printed about a runbook: its report, and the walk through each step's failure.
+fn printed(lines: [Text]) -> List<Text> {
+  book = parse(lines.join("\n"))
+  List.filled_by(book.steps.size, index => walkthrough(book, index)) + [report(book, review(book))]
+}
+
+// Whichever lines are to blame, confirming what was already certain makes no difference.
+fn expect_no_difference(lines: [Text], confirmations: [Clause]) {
+  var without = lines.list()
+  for check in confirmations { without[check.line - 1] = "" }
+  expect printed(lines) == printed(without)
 }
 
 // Returns how many steps are reversible, and whether the runbook passes.
@@ -163,19 +193,31 @@ fn expect_agreement(seed: u64) -> (Int, Bool) {
   expect found.steps.size == stages.size
 
   var way_back = List<Task>(), reversible_count = 0, passes = true
+  var confirmations = List<Clause>()
   for index, stage in stages {
     step = found.steps[index]
     unmet = stage.task.needs.filter(need => worlds.any(world => not meets(world, need)))
       + stage.checks.filter(check => not worlds.any(world => meets(world, check)))
     expect step.unmet.map(each_one => each_one.need.line) == unmet.map(need => need.line)
+    for each_one in step.unmet { expect_blame(each_one, worlds) }
 
     handler = stage.cleanups + if stage.is_atomic { way_back } else { stage.undos + way_back }
     survives_failure = expect_outcome(step.failure, after_failure(worlds, stage), handler, start)
 
-    // Only the worlds that pass the check go on. If none does, the step is followed as if all did.
-    passing = worlds.filter(world => stage.checks.all(check => meets(world, check)))
-    if not passing.is_empty() { worlds = passing }
-    worlds = worlds.map(world => changed(world, stage.checks + stage.task.sets))
+    // Only the worlds that pass a check go on. If none does, the step is followed as if all did.
+    // If they all do, the check has only looked, and each value keeps the line that gave it.
+    for check in stage.checks {
+      passing = worlds.filter(world => meets(world, check))
+      if passing.size == worlds.size {
+        confirmations.push(check)
+        continue
+      }
+
+      if not passing.is_empty() { worlds = passing }
+      worlds = worlds.map(world => changed(world, [check]))
+    }
+
+    worlds = worlds.map(world => changed(world, stage.task.sets))
     way_back = stage.undos + way_back
     can_back_out = expect_outcome(step.back_out, worlds, way_back, start)
 
@@ -188,6 +230,7 @@ fn expect_agreement(seed: u64) -> (Int, Bool) {
 
   expect_customer(found.finish, worlds)
   expect found.passes() == passes
+  expect_no_difference(author.lines, confirmations)
   (reversible_count, passes)
 }
 

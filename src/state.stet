@@ -57,7 +57,29 @@ pub spec fn State.is_after(self, facts: [Fact], done: [Step]) -> Bool {
   }
 }
 
+// Whether the fact is already certain to pass any of these checks that is about it.
+spec fn State.is_only_confirmed(self, fact: Int, checks: [Assignment]) -> Bool {
+  0 <= fact < @facts.size and every check in checks {
+    if check.fact == fact {
+      every held in @facts[fact] { held.value == check.value }
+    }
+  }
+}
+
+// The step has succeeded.
 pub fn State.complete(edit self, step: Step) {
+  // A fact that the step changes is blamed on that change. Otherwise it keeps the origin that it
+  // had, unless the step checks for a value that it wasn't certain to have.
+  claim @facts.size == (old @facts).size and every fact in 0..@facts.size {
+    if last_change(step.action.sets, fact) is some(change) {
+      @facts[fact] == [change]
+    } else if (old self).is_only_confirmed(fact, step.checks) {
+      @facts[fact] == (old @facts)[fact]
+    } else {
+      @facts[fact].size == 1 and @facts[fact][0].fact == fact and step.checks.has(@facts[fact][0])
+    }
+  }
+
   @set(step.checks)
   @set(step.action.sets)
 }
