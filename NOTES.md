@@ -11,12 +11,14 @@
 2. If I can always get back from a step, it is marked reversible. There are no false alarms.
 3. A runbook never passes if it can strand me before it has warned me.
 4. The state that is printed for a failure leaves out nothing that could happen to the customer.
-5. When a rollback depends on something that is gone, I'm told which action needs it and which line removed it.
-6. A line that the checker doesn't understand is refused, and never skipped.
+5. When a rollback depends on something that is gone, I'm told which action needs it and which line removed it, however often it was confirmed since.
+6. Confirming something that was already certain never changes which line is blamed.
+7. A line that the checker doesn't understand is refused, and never skipped.
 
 ## Other rules that a user would notice
 - A step's own need that is in doubt, or a check that can't succeed, fails the runbook even after an announcement. The later steps are still reviewed, as if that step had gone ahead.
 - A need says nothing new about a fact on the way forward. Only `sets` and `checks` make an uncertain fact known.
+- A check is given as a value's origin only if it settles an uncertain fact, or can't succeed. If the fact was already certain to have that value, the value keeps its origin wherever one is printed: a step's change, the start, or an earlier check.
 - If an action sets one fact several times, the last value stands, and a failed step may stop at any of them.
 - A step can check each fact only once.
 - Facts that aren't protected needn't be restored, and a runbook that succeeds may end with protected facts changed.

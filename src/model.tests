@@ -47,11 +47,12 @@ fn Author.clauses(edit self, keyword: Str, max_count: Int, max_values: Int) -> L
   })
 }
 
-// A step can check each fact only once.
+// A step can check each fact only once. Most steps have at most one check, or few would pass.
 fn Author.checks(edit self) -> List<Clause> {
   var facts = List.filled_by(fact_count, fact => fact)
   @rng.shuffle(edit facts)
-  facts.first_items(@rng.below(3)).map(fact => @clause("  checks", fact, 1))
+  count = if @rng.below(6) == 0 { 2 } else { @rng.below(2) }
+  facts.first_items(count).map(fact => @clause("  checks", fact, 1))
 }
 
 fn Author.task(edit self, heading: Str, indent: Str) -> Task {

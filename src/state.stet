@@ -46,11 +46,12 @@ fn State.maybe_set(edit self, changes: [Assignment]) {
   for change in changes { @facts[change.fact].push(change) }
 }
 
-// Whether this is the state once these steps have succeeded.
+// Whether the facts have the values that they do once these steps have succeeded. `complete` says
+// which lines they come from.
 pub spec fn State.is_after(self, facts: [Fact], done: [Step]) -> Bool {
   @facts.size == facts.size and every fact in 0..facts.size {
     if last_change_by(done, fact) is some(change) {
-      @facts[fact] == [change]
+      every held in @facts[fact] { held.value == change.value }
     } else {
       @facts[fact] == facts[fact].start
     }
@@ -80,7 +81,18 @@ pub fn State.complete(edit self, step: Step) {
     }
   }
 
-  @set(step.checks)
+  // Whichever line is its origin, a fact that's checked and not changed has the value looked for.
+  claim every fact in 0..@facts.size {
+    if last_change(step.action.sets, fact) is none
+        and last_change(step.checks, fact) is some(check) {
+      every held in @facts[fact] { held.value == check.value }
+    }
+  }
+
+  for check in step.checks {
+    if @unmet(check.as_need()) is not none { @facts[check.fact] = [check] }
+  }
+
   @set(step.action.sets)
 }
 
