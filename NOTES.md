@@ -1,10 +1,7 @@
 # Notes
 
 ## Open questions about the spec
-- **Has an atomic step that failed made none of its changes, or perhaps all of them?** Here it has made none. But a step is only reversible if it can also be backed out after it has succeeded, so the verdict covers both.
-- **Can a rollback action fail too?** Here it succeeds whenever its needs are met. The spec only speaks of steps that fail.
-- **What is "the customer's state"?** Here it is the protected facts.
-- **How far does an announcement reach?** Here it covers its own step and every later one, even if the way back returns for a while.
+None.
 
 ## Rules that must always hold
 1. If a step is marked reversible, I can get back from it: whatever part of it was done, every rollback action has what it needs, and every protected fact ends as it started.
@@ -16,6 +13,10 @@
 7. A line that the checker doesn't understand is refused, and never skipped.
 
 ## Other rules that a user would notice
+- A failed atomic step has made none of its changes. It's still only reversible if it can also be backed out after it has succeeded.
+- A rollback action succeeds if its needs are met.
+- The customer's state is the protected facts.
+- An announcement covers its own step and every later one, even if the way back returns for a while.
 - A step's own need that is in doubt, or a check that can't succeed, fails the runbook even after an announcement. The later steps are still reviewed, as if that step had gone ahead.
 - A need says nothing new about a fact on the way forward. Only `sets` and `checks` make an uncertain fact known.
 - A check is given as a value's origin only if it settles an uncertain fact, or can't succeed. If the fact was already certain to have that value, the value keeps its origin wherever one is printed: a step's change, the start, or an earlier check.
