@@ -56,6 +56,8 @@ pub fn review(book: Runbook) -> Review {
     // The forward run is the one in which every earlier step has succeeded.
     invariant state.is_after(book.facts, book.steps[..index])
     invariant is_warned == meaning.is_warned(book, index - 1)
+
+    // Each verdict so far is the right one.
     invariant steps.size == index and every at, earlier in steps {
       (earlier.verdict == :reversible) == meaning.is_reversible(book, at)
         and earlier.is_acceptable() == meaning.is_acceptable(book, at)
