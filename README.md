@@ -67,13 +67,14 @@ A line belongs to the one that it's indented under. A line that begins with `#` 
 These are proved of any runbook, once it has been read:
 
 - A step gets the verdict "reversible" exactly when it is, and a runbook passes exactly when it should, as those words are defined above (src/review.stet, against src/meaning.stet).
+- A step is named as a point of no return exactly when it isn't reversible, though the work could still be called off as it began. It's called announced exactly when that step or an earlier one has the announcement. So the first step that isn't reversible is always named, and a runbook only fails if some step is an unannounced point of no return or has an unmet need (src/review.stet, src/promise.stet).
 - Nobody is stranded without a warning. Take a reversible step, or any step before the first announcement in a runbook that passes. Whatever the uncertain facts really were, and whatever part of the step was done, the rollback runs to its end and restores every protected fact (src/promise.stet).
 - When a step succeeds, a value that it only confirmed keeps the origin that it had, and a fact that it changed has that change as its origin (src/state.stet). Carrying those origins through a failure and its rollback, and into the report, is only tested.
 
 These are only tested:
 
 - The customer's states, the places where a rollback gets stuck and the lines that are blamed. They're compared with a model that acts out every run of over a thousand small random runbooks. On the same runbooks, leaving out the checks that only confirm a certain value changes nothing in the report or in `--step`.
-- Reading the file, which of the irreversible steps is named as the point of no return, the report's text, `--step` and the exit codes.
+- Reading the file, the report's text, `--step` and the exit codes.
 - That the checker doesn't crash. Its time grows with the square of the number of steps, and 2,000 take a second or two.
 
 The checker only knows what the runbook says. It assumes that a rollback action succeeds if its needs are met, and that nothing else changes a fact meanwhile.

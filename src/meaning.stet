@@ -89,6 +89,13 @@ pub spec fn is_reversible(book: Runbook, index: Int) -> Bool {
     and can_back_out(book.facts, book.steps[..index + 1])
 }
 
+// The work could still be called off as the step began, but the step isn't reversible.
+pub spec fn is_point_of_no_return(book: Runbook, index: Int) -> Bool {
+  0 <= index < book.steps.size
+    and can_back_out(book.facts, book.steps[..index])
+    and not is_reversible(book, index)
+}
+
 pub spec fn is_warned(book: Runbook, index: Int) -> Bool {
   any earlier in 0..book.steps.size { earlier <= index and book.steps[earlier].is_announced }
 }

@@ -2,7 +2,7 @@
 // meaning.stet reasons about one fact at a time, so here a whole night is acted out on all of them.
 
 import ./meaning
-import ./review { review }
+import ./review { Review, is_true_of, review }
 import ./runbook { Action, Assignment, Fact, Runbook, Step }
 
 // A world is one real state of the system: a value for each fact, in order.
@@ -81,6 +81,54 @@ pub proof fn nobody_is_stranded(book: Runbook, start: [Text], index: Size, made:
   // Either way the step is reversible, which covers each fact by itself.
   prove meaning.is_reversible(book, index)
   back_from_failure(book.facts, start, book.steps[..index], book.steps[index], made)
+}
+
+// The first step that isn't reversible is always named as a point of no return, and is only called
+// announced if the technician has read an announcement by then.
+pub proof fn the_first_loss_is_named(book: Runbook, index: Size) {
+  require index < book.steps.size and not meaning.is_reversible(book, index)
+  require every earlier in 0..index { meaning.is_reversible(book, earlier) }
+
+  spec is_warned = any earlier in 0..index + 1 { book.steps[earlier].is_announced }
+  claim if review(book) returns found {
+    found.steps[index].verdict == if is_warned { :announced_point } else { :unannounced_point }
+  }
+
+  prove index == 0 or meaning.is_reversible(book, index - 1)
+  prove meaning.is_point_of_no_return(book, index)
+}
+
+// A runbook never fails without naming a step that its author has to mend.
+pub proof fn a_failure_has_a_reason(book: Runbook) {
+  require not review(book).passes()
+
+  claim any step in review(book).steps {
+    step.verdict == :unannounced_point or not step.unmet.is_empty()
+  }
+
+  spec found = review(book)
+  prove every index, step in found.steps {
+    if step.verdict == :past_unannounced {
+      any earlier in 0..index { found.steps[earlier].verdict == :unannounced_point }
+    }
+  } by {
+    a_point_comes_first(book, found, index)
+  }
+}
+
+proof fn a_point_comes_first(book: Runbook, found: Review, index: Size) {
+  require index < found.steps.size == book.steps.size
+  require every at, step in found.steps { is_true_of(step.verdict, book, at) }
+  require found.steps[index].verdict == :past_unannounced
+
+  claim any earlier in 0..index { found.steps[earlier].verdict == :unannounced_point }
+
+  prove index > 0
+  prove not meaning.is_reversible(book, index - 1) and not meaning.is_warned(book, index - 1)
+
+  if found.steps[index - 1].verdict == :past_unannounced {
+    a_point_comes_first(book, found, index - 1)
+  }
 }
 
 proof fn back_from_failure(

@@ -38,6 +38,19 @@ table verdict(is_reversible: Bool, is_warned: Bool, had_way_back: Bool) -> Verdi
   false | false | false => :past_unannounced
 }
 
+// What each verdict says about a step. Just one of them is true of any step.
+pub spec fn is_true_of(verdict: Verdict, book: Runbook, index: Int) -> Bool {
+  is_point = meaning.is_point_of_no_return(book, index)
+  is_past = not is_point and not meaning.is_reversible(book, index)
+  match verdict {
+    :reversible => meaning.is_reversible(book, index)
+    :announced_point => is_point and meaning.is_warned(book, index)
+    :past_announcement => is_past and meaning.is_warned(book, index)
+    :unannounced_point => is_point and not meaning.is_warned(book, index)
+    :past_unannounced => is_past and not meaning.is_warned(book, index)
+  }
+}
+
 pub fn Review.passes(self) -> Bool { @steps.all(step => step.is_acceptable()) }
 
 fn StepReview.is_acceptable(self) -> Bool { @unmet.is_empty() and @verdict.is_acceptable }
@@ -49,6 +62,7 @@ pub fn review(book: Runbook) -> Review {
     (step.verdict == :reversible) == meaning.is_reversible(book, index)
   }
 
+  claim every index, step in result.steps { is_true_of(step.verdict, book, index) }
   claim result.passes() == every index in 0..book.steps.size { meaning.is_acceptable(book, index) }
 
   var state = State.at_start(book.facts), steps = List<StepReview>(), is_warned = false
@@ -62,6 +76,10 @@ pub fn review(book: Runbook) -> Review {
       (earlier.verdict == :reversible) == meaning.is_reversible(book, at)
         and earlier.is_acceptable() == meaning.is_acceptable(book, at)
     }
+
+    invariant every at, earlier in steps { is_true_of(earlier.verdict, book, at) }
+    invariant (index == 0 or steps[index - 1].back_out.restores_service())
+      == meaning.can_back_out(book.facts, book.steps[..index])
 
     unmet = unmet_needs(book.facts, book.steps[..index], state, step)
     failure = after_failure(book.facts, book.steps[..index], state, step)
