@@ -1,3 +1,5 @@
+import ./drafts
+
 // Returns the line and the message with which a runbook is refused.
 fn refusal(text: Str) -> Text {
   _ = parse(text) catch e { return "{e.line else 0}: {e.message}" }
@@ -61,6 +63,11 @@ test "every kind of line is read" {
       ],
     },
   ]
+}
+
+test "each line reaches the step or action that it's under, in any layout" (seed: u64) {
+  draft = drafts.draw(seed)
+  expect parse(draft.text()) == draft.book
 }
 
 test "tabs, CR LF and a byte-order mark make no difference" {

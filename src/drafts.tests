@@ -1,0 +1,191 @@
+// Makes up runbooks for the tests, in any layout that README.md allows. Each comes with what its
+// author meant by it, which is worked out as the text is written and never by reading it.
+
+import random
+import ./runbook { Action, Assignment, Fact, FactId, Need, Runbook, Source, Step }
+
+pub data Draft { book: Runbook, lines: List<DraftLine>, line_ending: Text }
+pub data DraftLine { indent: Text, text: Text, place: Place }
+
+// What a line is directly under. A filler is a blank line or a comment.
+pub type Place = top | step | rollback_action | filler
+
+pub fn Draft.text(self) -> Text {
+  @lines.map(line => "{line.indent}{line.text}").join(@line_ending)
+}
+
+pub fn draw(seed: u64) -> Draft {
+  var author = Author { rng: random.new(seed) }
+  margin = author.one_of(["", "", "", " ", "\t"])
+  author.declare(margin)
+  for number in 1..=author.rng.between(1, 6) { author.step(margin, number) }
+  author.fill()
+  Draft { line_ending: author.one_of(["\n", "\r\n"]), book: author.book, lines: author.lines }
+}
+
+// Some of these differ only in case, begin with each other, or look like the language's own words.
+const fact_names: List<Text> = ["link", "Link", "link2", "disk", "step", "sets", "café", "a.b/c"]
+const value_names: List<Text> = ["ok", "OK", "ok-ish"]
+const titles: List<Text> = ["Swap the card", "atomic", "sets link = ok", "Ticket #", "Réglage"]
+const fillers: List<Text> = ["", "#", "# A note.", "#step Old", "# sets link = OK", "# atomic"]
+
+// The model acts out every combination of the uncertain facts' values.
+const max_uncertain_facts = 3
+
+type Author { rng: random.Rng, book: Runbook = Runbook {}, lines: List<DraftLine> = [] }
+
+fn Author.one_of(edit self, choices: [Text]) -> Text { choices[@rng.below(choices.size)] }
+fn Author.once_in(edit self, odds: Int) -> Bool { @rng.below(odds) == 0 }
+fn Author.any_fact(edit self) -> FactId { @rng.below(@book.facts.size) }
+
+fn Author.deeper(edit self, indent: Str) -> Text {
+  "{indent}{@one_of([" ", "  ", "    ", "\t", " \t"])}"
+}
+
+fn Author.fill(edit self) {
+  while @once_in(8) {
+    line = DraftLine { indent: @one_of(["", "   ", "\t"]), text: @one_of(fillers), place: :filler }
+    @lines.push(line)
+  }
+}
+
+// Returns the line's number.
+fn Author.write(edit self, place: Place, indent: Str, keyword: Str, rest: Str = "") -> Int {
+  @fill()
+  gap = @one_of([" ", " ", "  ", "\t"])
+  tail = if rest.is_empty() { "" } else { "{gap}{rest}" }
+  text = "{keyword.replace(" ", gap)}{tail}{@one_of(["", "", " ", "\t"])}"
+  @lines.push(DraftLine { indent, text, place })
+  @lines.size
+}
+
+fn Author.equation(edit self, name: Str, values: [Text]) -> Text {
+  equals = @one_of([" = ", " = ", "=", "\t=  "])
+  separator = @one_of([" or ", "  or\t"])
+  "{name}{equals}{values.join(separator)}"
+}
+
+// Most lines name the first value, or few rollbacks would work.
+fn Author.values(edit self, count: Int) -> List<Text> {
+  var pool = value_names
+  if @once_in(3) { @rng.shuffle(edit pool) }
+  pool.first_items(count).list()
+}
+
+// No two titles are the same, so that a report can't name the wrong action unnoticed.
+fn Author.title(edit self) -> Text { "{@one_of(titles)} {@lines.size}" }
+
+fn Author.declare(edit self, margin: Str) {
+  names = @rng.sample(fact_names, @rng.between(1, fact_names.size))
+  always_protected = @rng.below(names.size)
+  title_at = @rng.below(2 * names.size)
+  for fact, name in names {
+    is_protected = fact == always_protected or @once_in(4)
+    is_known = is_protected
+      or @book.facts.count(earlier => earlier.start.size > 1) == max_uncertain_facts
+      or @once_in(2)
+    values = @values(if is_known { 1 } else if @once_in(4) { 3 } else { 2 })
+    if fact == title_at {
+      title = @title()
+      _ = @write(:top, margin, "runbook", title)
+      @book.title = title
+    }
+
+    equation = @equation(name, values)
+    line = @write(:top, margin, if is_protected { "protect" } else { "fact" }, equation)
+    start = values.map(value => Assignment { fact, value, line, source: :start })
+    @book.facts.push(Fact { name, is_protected, start })
+  }
+}
+
+// Writes a line that names a fact and up to `max_values` values.
+fn Author.clause(
+  edit self,
+  place: Place,
+  indent: Str,
+  keyword: Str,
+  fact: FactId,
+  max_values: Int,
+) -> Need {
+  values = @values(@rng.between(1, max_values))
+  equation = @equation(@book.facts[fact].name, values)
+  Need { fact, line: @write(place, indent, keyword, equation), values }
+}
+
+fn assignments(clause: Need, source: Source) -> List<Assignment> {
+  clause.values.map(value => Assignment { fact: clause.fact, value, line: clause.line, source })
+}
+
+fn Author.heading(edit self, place: Place, indent: Str, keyword: Str) -> Action {
+  title = @title()
+  Action { line: @write(place, indent, keyword, title), title }
+}
+
+type Part = needs | sets | checks | leaves | undo | cleanup | is_atomic | is_announced
+
+// Up to so many of each part, in any order.
+fn Author.parts(edit self, limits: [(Part, Int)]) -> List<Part> {
+  var parts = limits.flat_map(((part, limit)) => List.filled(@rng.below(limit + 1), part))
+  @rng.shuffle(edit parts)
+  parts
+}
+
+fn Author.rollback_action(edit self, outer: Str, keyword: Str, step_number: Int) -> Action {
+  var action = @heading(:step, outer, keyword)
+  indent = @deeper(outer)
+  for part in @parts([(:needs, 2), (:sets, 3)]) {
+    fact = @any_fact()
+    if part == :needs {
+      action.needs.push(@clause(:rollback_action, indent, "needs", fact, 3))
+    } else {
+      clause = @clause(:rollback_action, indent, "sets", fact, 1)
+      action.sets.append(assignments(clause, :rollback(step_number)))
+    }
+  }
+
+  action
+}
+
+fn Author.step(edit self, margin: Str, number: Int) {
+  var step = Step { action: @heading(:top, margin, "step") }
+  indent = @deeper(margin)
+
+  // Most steps have at most one check, or few would pass.
+  parts = @parts([
+    (:needs, 2),
+    (:sets, 3),
+    (:checks, if @once_in(3) { 3 } else { 1 }),
+    (:leaves, if @once_in(4) { 2 } else { 1 }),
+    (:undo, 2),
+    (:cleanup, if @once_in(4) { 2 } else { 1 }),
+    (:is_atomic, if @once_in(3) { 0 } else { 1 }),
+    (:is_announced, if @once_in(3) { 1 } else { 0 }),
+  ])
+
+  for part in parts {
+    fact = @any_fact()
+    match part {
+      :needs => step.action.needs.push(@clause(:step, indent, "needs", fact, 3))
+      :sets =>
+        step.action.sets.append(assignments(@clause(:step, indent, "sets", fact, 1), :step(number)))
+      // A step can check each fact only once.
+      :checks => if not step.checks.any(check => check.fact == fact) {
+        step.checks.append(assignments(@clause(:step, indent, "checks", fact, 1), :check(number)))
+      }
+      :leaves =>
+        step.leaves.append(assignments(@clause(:step, indent, "leaves", fact, 2), :failure(number)))
+      :undo => step.undos.push(@rollback_action(indent, "undo", number))
+      :cleanup => step.cleanups.push(@rollback_action(indent, "on failure", number))
+      :is_atomic => {
+        _ = @write(:step, indent, "atomic")
+        step.is_atomic = true
+      }
+      :is_announced => {
+        _ = @write(:step, indent, "point of no return")
+        step.is_announced = true
+      }
+    }
+  }
+
+  @book.steps.push(step)
+}
