@@ -1,216 +1,131 @@
 // Compares the checker with a model that acts out every run of a small random runbook, one at a
-// time. The model is written from SPEC.md and README.md, and shares no code with the checker.
+// time. The model is written from SPEC.md and README.md, and shares only data types with the
+// checker.
 
-import random
+import ./drafts { Draft }
 import ./parse { parse }
 import ./report { report }
 import ./review { review }
 import ./rollback { Outcome }
+import ./runbook { Action, Assignment, Fact, Need, Runbook, Step }
 import ./state { Reading, UnmetNeed }
 import ./walkthrough { walkthrough }
 
-// Facts f0 and f1 are protected, and f2 and f3 aren't.
-const fact_count = 4
-const protected_count = 2
+// One real state of the system: for each fact, the line that gave it its value.
+pub type World = List<Assignment>
 
-// A line that names a fact and some values.
-data Clause { fact: Int, values: List<Text>, line: Int }
-data Task { needs: List<Clause>, sets: List<Clause> }
-
-data Stage {
-  task: Task,
-  is_atomic: Bool,
-  is_announced: Bool,
-  checks: List<Clause>,
-  leaves: List<Clause>,
-  cleanups: List<Task>,
-  undos: List<Task>,
-}
-
-// Makes up a runbook, and writes its text as it goes.
-type Author { rng: random.Rng, lines: List<Text> = [] }
-
-fn Author.clause(edit self, keyword: Str, fact: Int, value_count: Int) -> Clause {
-  // Most clauses name "a", or few rollbacks would work.
-  var pool: List<Text> = ["a", "b", "c"]
-  if @rng.below(3) == 0 { @rng.shuffle(edit pool) }
-  values = pool.first_items(value_count).list()
-  @lines.push("{keyword} f{fact} = {values.join(" or ")}")
-  Clause { fact, values, line: @lines.size }
-}
-
-fn Author.clauses(edit self, keyword: Str, max_count: Int, max_values: Int) -> List<Clause> {
-  List.filled_by(@rng.below(max_count + 1), _ => {
-    fact = @rng.below(fact_count)
-    value_count = 1 + @rng.below(max_values)
-    @clause(keyword, fact, value_count)
-  })
-}
-
-// A step can check each fact only once. Most steps have at most one check, or few would pass.
-fn Author.checks(edit self) -> List<Clause> {
-  var facts = List.filled_by(fact_count, fact => fact)
-  @rng.shuffle(edit facts)
-  count = if @rng.below(6) == 0 { 2 } else { @rng.below(2) }
-  facts.first_items(count).map(fact => @clause("  checks", fact, 1))
-}
-
-fn Author.task(edit self, heading: Str, indent: Str) -> Task {
-  @lines.push("{heading} Title")
-  Task { needs: @clauses("{indent}needs", 2, 3), sets: @clauses("{indent}sets", 3, 1) }
-}
-
-fn Author.flag(edit self, keyword: Str, odds: Int) -> Bool {
-  is_set = @rng.below(odds) == 0
-  if is_set { @lines.push("  {keyword}") }
-  is_set
-}
-
-fn Author.stage(edit self) -> Stage {
-  Stage {
-    task: @task("step", "  "),
-    is_atomic: @flag("atomic", 3),
-    is_announced: @flag("point of no return", 6),
-    checks: @checks(),
-    leaves: @clauses("  leaves", 1, 2),
-    cleanups: List.filled_by(@rng.below(2), _ => @task("  on failure", "    ")),
-    undos: List.filled_by(@rng.below(3), _ => @task("  undo", "    ")),
-  }
-}
-
-// One real state of the system: each fact's value, and the line that gave it.
-type World = List<(Text, Int)>
-
-fn changed(world: World, clauses: [Clause]) -> World {
+fn changed(world: World, changes: [Assignment]) -> World {
   var next = world
-  for clause in clauses { next[clause.fact] = (clause.values[0], clause.line) }
+  for change in changes { next[change.fact] = change }
   next
 }
 
-// Each world, with each of the clause's values in turn.
-fn branched(worlds: [World], clause: Clause) -> List<World> {
-  worlds.flat_map(world => clause.values.map(value => {
-    changed(world, [Clause { ..clause, values: [value] }])
-  }))
+fn starting_worlds(facts: [Fact]) -> List<World> {
+  var worlds: List<World> = [[]]
+  for fact in facts {
+    worlds = worlds.flat_map(world => fact.start.map(start => world + [start]))
+  }
+
+  worlds
 }
 
-fn after_failure(worlds: [World], stage: Stage) -> List<World> {
+fn after_failure(worlds: [World], step: Step) -> List<World> {
   var all = worlds.list()
-  for clause in if stage.is_atomic { stage.leaves } else { stage.task.sets + stage.leaves } {
-    all = all + branched(all, clause)
+  for change in if step.is_atomic { step.leaves } else { step.action.sets + step.leaves } {
+    all = all + all.map(world => changed(world, [change]))
   }
 
   all
 }
 
-fn meets(world: World, need: Clause) -> Bool { need.values.has(world[need.fact].0) }
+pub fn meets(world: World, need: Need) -> Bool { need.values.has(world[need.fact].value) }
 
-data Run { end: World, stuck_on: Clause? }
+pub data Run { end: World, stuck_on: Need? }
 
-fn act_out(start: World, tasks: [Task]) -> Run {
+pub fn act_out(start: World, plan: [Action]) -> Run {
   var world = start
-  for task in tasks {
-    for need in task.needs {
+  for action in plan {
+    for need in action.needs {
       if not meets(world, need) { return Run { end: world, stuck_on: need } }
     }
 
-    world = changed(world, task.sets)
+    world = changed(world, action.sets)
   }
 
   Run { end: world, stuck_on: none }
 }
 
-fn expect_customer(readings: [Reading], worlds: [World]) {
-  expect readings.map(reading => reading.fact) == [0, 1]
-  for reading in readings {
-    expect Set.of(reading.values) == Set.of(worlds.map(world => world[reading.fact].0))
-  }
+// A rollback, and a run of it from each of the worlds in which it may begin.
+pub data Rollback { worlds: List<World>, plan: List<Action>, runs: List<Run> }
+
+pub fn Rollback.new(worlds: [World], plan: [Action]) -> Rollback {
+  Rollback { worlds, plan, runs: worlds.map(world => act_out(world, plan)) }
 }
 
-// The lines to blame are those that gave the fact its value, in the worlds where it won't do.
-fn expect_blame(unmet: UnmetNeed, worlds: [World]) {
-  held = worlds.map(world => world[unmet.need.fact])
-  expect Set.of(unmet.culprits.map(culprit => (culprit.value, culprit.line)))
-    == Set.of(held.filter(((value, _)) => not unmet.need.values.has(value)))
+pub fn Rollback.finished(self) -> List<World> {
+  @runs.filter(run => run.stuck_on is none).map(run => run.end)
 }
 
-// Returns whether every run restores service.
-fn expect_outcome(outcome: Outcome, worlds: [World], tasks: [Task], start: World) -> Bool {
-  runs = worlds.map(world => act_out(world, tasks))
-  expect_customer(outcome.before, worlds)
-  expect Set.of(outcome.stops.map(stop => stop.unmet.need.line))
-    == Set.of(runs.filter_map(run => run.stuck_on?.line))
-
-  finished = runs.filter(run => run.stuck_on is none).map(run => run.end)
-  for index, stop in outcome.stops {
-    need = stop.unmet.need
-    stuck = runs.filter(run => run.stuck_on?.line == need.line).map(run => run.end)
-    expect_customer(stop.customer, stuck)
-    expect Set.of(stop.unmet.culprits.map(held => (held.value, held.line)))
-      == Set.of(stuck.map(world => world[need.fact]))
-    expect stop.unmet.is_certain == (finished.is_empty() and index + 1 == outcome.stops.size)
-  }
-
-  expect (outcome.after is none) == finished.is_empty()
-  if outcome.after is some(after) { expect_customer(after, finished) }
-
-  var lost = List<Int>()
-  for fact in 0..protected_count {
-    if finished.any(world => world[fact].0 != start[fact].0) { lost.push(fact) }
-  }
-
-  expect outcome.unrestored.map(unmet => unmet.need.fact) == lost
-  for unmet in outcome.unrestored { expect_blame(unmet, finished) }
-  finished.size == runs.size and lost.is_empty()
+pub fn Rollback.stuck_on(self, need: Need) -> List<World> {
+  @runs.filter(run => run.stuck_on == need).map(run => run.end)
 }
 
-// All that can be printed about a runbook: its report, and the walk through each step's failure.
-fn printed(lines: [Text]) -> List<Text> {
-  book = parse(lines.join("\n"))
-  List.filled_by(book.steps.size, index => walkthrough(book, index)) + [report(book, review(book))]
+// The protected facts that some finished run hasn't brought back.
+pub fn Rollback.lost(self, facts: [Fact]) -> List<Int> {
+  finished = @finished()
+  protected(facts).filter(id => finished.any(world => world[id].value != facts[id].start[0].value))
 }
 
-// Whichever lines are to blame, confirming what was already certain makes no difference.
-fn expect_no_difference(lines: [Text], confirmations: [Clause]) {
-  var without = lines.list()
-  for check in confirmations { without[check.line - 1] = "" }
-  expect printed(lines) == printed(without)
+pub fn Rollback.works(self, facts: [Fact]) -> Bool {
+  @runs.all(run => run.stuck_on is none) and @lost(facts).is_empty()
 }
 
-// Returns how many steps are reversible, and whether the runbook passes.
-fn expect_agreement(seed: u64) -> (Int, Bool) {
-  var author = Author { rng: random.new(seed) }
-  var worlds: List<World> = [List.filled_by(fact_count, _ => ("unset", 0))]
-  for fact in 0..fact_count {
-    is_protected = fact < protected_count
-    value_count = if is_protected { 1 } else { 1 + author.rng.below(2) }
-    keyword = if is_protected { "protect" } else { "fact" }
-    worlds = branched(worlds, author.clause(keyword, fact, value_count))
-  }
+pub fn protected(facts: [Fact]) -> List<Int> {
+  List.filled_by(facts.size, id => id).filter(id => facts[id].is_protected)
+}
 
-  start = worlds[0]
-  stages = List.filled_by(1 + author.rng.below(4), _ => author.stage())
-  found = review(parse(author.lines.join("\n")))
-  expect found.steps.size == stages.size
+// All that can happen at one step.
+pub data Stage {
+  // The worlds in which it may begin.
+  worlds: List<World>,
+  unmet: List<Need>,
+  failure: Rollback,
+  back_out: Rollback,
+  is_reversible: Bool,
+  is_warned: Bool,
+}
 
-  var way_back = List<Task>(), reversible_count = 0, passes = true
-  var confirmations = List<Clause>()
-  for index, stage in stages {
-    step = found.steps[index]
-    unmet = stage.task.needs.filter(need => worlds.any(world => not meets(world, need)))
-      + stage.checks.filter(check => not worlds.any(world => meets(world, check)))
-    expect step.unmet.map(each_one => each_one.need.line) == unmet.map(need => need.line)
-    for each_one in step.unmet { expect_blame(each_one, worlds) }
+pub data Night {
+  stages: List<Stage> = [],
+  finish: List<World> = [],
+  // The checks that only looked at what was already certain.
+  confirmations: List<Assignment> = [],
+}
 
-    handler = stage.cleanups + if stage.is_atomic { way_back } else { stage.undos + way_back }
-    survives_failure = expect_outcome(step.failure, after_failure(worlds, stage), handler, start)
+pub fn Night.passes(self) -> Bool {
+  @stages.all(stage => stage.unmet.is_empty() and (stage.is_reversible or stage.is_warned))
+}
+
+fn looked_for(check: Assignment) -> Need {
+  Need { fact: check.fact, values: [check.value], line: check.line }
+}
+
+pub fn Night.new(book: Runbook) -> Night {
+  var night = Night {}, worlds = starting_worlds(book.facts), way_back = List<Action>()
+  for index, step in book.steps {
+    before = copy worlds
+    unmet = step.action.needs.filter(need => worlds.any(world => not meets(world, need)))
+      + step.checks.map(looked_for).filter(check => not worlds.any(world => meets(world, check)))
+
+    handler = step.cleanups + if step.is_atomic { way_back } else { step.undos + way_back }
+    failure = Rollback(after_failure(worlds, step), handler)
 
     // Only the worlds that pass a check go on. If none does, the step is followed as if all did.
     // If they all do, the check has only looked, and each value keeps the line that gave it.
-    for check in stage.checks {
-      passing = worlds.filter(world => meets(world, check))
+    for check in step.checks {
+      passing = worlds.filter(world => meets(world, looked_for(check)))
       if passing.size == worlds.size {
-        confirmations.push(check)
+        night.confirmations.push(check)
         continue
       }
 
@@ -218,21 +133,87 @@ fn expect_agreement(seed: u64) -> (Int, Bool) {
       worlds = worlds.map(world => changed(world, [check]))
     }
 
-    worlds = worlds.map(world => changed(world, stage.task.sets))
-    way_back = stage.undos + way_back
-    can_back_out = expect_outcome(step.back_out, worlds, way_back, start)
-
-    is_reversible = survives_failure and can_back_out
-    is_warned = stages[..index + 1].any(earlier => earlier.is_announced)
-    expect (step.verdict == :reversible) == is_reversible
-    if is_reversible { reversible_count += 1 }
-    if not unmet.is_empty() or not (is_reversible or is_warned) { passes = false }
+    worlds = worlds.map(world => changed(world, step.action.sets))
+    way_back = step.undos + way_back
+    back_out = Rollback(worlds, way_back)
+    night.stages.push(Stage {
+      is_reversible: failure.works(book.facts) and back_out.works(book.facts),
+      is_warned: book.steps[..index + 1].any(earlier => earlier.is_announced),
+      worlds: before,
+      unmet,
+      failure,
+      back_out,
+    })
   }
 
-  expect_customer(found.finish, worlds)
-  expect found.passes() == passes
-  expect_no_difference(author.lines, confirmations)
-  (reversible_count, passes)
+  Night { ..night, finish: worlds }
+}
+
+fn expect_customer(facts: [Fact], readings: [Reading], worlds: [World]) {
+  expect readings.map(reading => Int(reading.fact)) == protected(facts)
+  for reading in readings {
+    expect Set.of(reading.values) == Set.of(worlds.map(world => world[reading.fact].value))
+  }
+}
+
+// The lines to blame are those that gave the fact its value, in the worlds where it won't do.
+fn expect_blame(unmet: UnmetNeed, worlds: [World]) {
+  guilty = worlds.filter(world => not meets(world, unmet.need))
+  expect Set.of(unmet.culprits) == Set.of(guilty.map(world => world[unmet.need.fact]))
+}
+
+fn expect_outcome(facts: [Fact], outcome: Outcome, rollback: Rollback) {
+  expect_customer(facts, outcome.before, rollback.worlds)
+  expect Set.of(outcome.stops.map(stop => stop.unmet.need))
+    == Set.of(rollback.runs.filter_map(run => run.stuck_on))
+
+  finished = rollback.finished()
+  for index, stop in outcome.stops {
+    stuck = rollback.stuck_on(stop.unmet.need)
+    expect_customer(facts, stop.customer, stuck)
+    expect_blame(stop.unmet, stuck)
+    expect stop.unmet.is_certain == (finished.is_empty() and index + 1 == outcome.stops.size)
+  }
+
+  expect (outcome.after is none) == finished.is_empty()
+  if outcome.after is some(after) { expect_customer(facts, after, finished) }
+  expect outcome.unrestored.map(unmet => Int(unmet.need.fact)) == rollback.lost(facts)
+  for unmet in outcome.unrestored { expect_blame(unmet, finished) }
+}
+
+// All that can be printed about a runbook: its report, and the walk through each step's failure.
+fn printed(draft: Draft) -> List<Text> {
+  book = parse(draft.text())
+  List.filled_by(book.steps.size, index => walkthrough(book, index)) + [report(book, review(book))]
+}
+
+// Whichever lines are to blame, confirming what was already certain makes no difference.
+fn expect_no_difference(draft: Draft, confirmations: [Assignment]) {
+  var without = draft
+  for check in confirmations { without.lines[check.line - 1].text = "" }
+  expect printed(draft) == printed(without)
+}
+
+// Returns how many steps are reversible, and whether the runbook passes.
+fn expect_agreement(seed: u64) -> (Int, Bool) {
+  draft = drafts.draw(seed)
+  facts = draft.book.facts
+  night = Night(draft.book)
+  found = review(parse(draft.text()))
+  expect found.steps.size == night.stages.size
+  for index, stage in night.stages {
+    step = found.steps[index]
+    expect step.unmet.map(unmet => unmet.need) == stage.unmet
+    for unmet in step.unmet { expect_blame(unmet, stage.worlds) }
+    expect_outcome(facts, step.failure, stage.failure)
+    expect_outcome(facts, step.back_out, stage.back_out)
+    expect (step.verdict == :reversible) == stage.is_reversible
+  }
+
+  expect_customer(facts, found.finish, night.finish)
+  expect found.passes() == night.passes()
+  expect_no_difference(draft, night.confirmations)
+  (night.stages.count(stage => stage.is_reversible), night.passes())
 }
 
 test "the checker agrees with the model" (seed: u64) { _ = expect_agreement(seed) }
