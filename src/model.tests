@@ -40,19 +40,25 @@ fn after_failure(worlds: [World], step: Step) -> List<World> {
 
 pub fn meets(world: World, need: Need) -> Bool { need.values.has(world[need.fact].value) }
 
-pub data Run { end: World, stuck_on: Need? }
+pub data Run {
+  end: World,
+  stuck_on: Need?,
+  // Each need that the run came to, and the world as it was then.
+  arrivals: List<(Need, World)>,
+}
 
 pub fn act_out(start: World, plan: [Action]) -> Run {
-  var world = start
+  var world = start, arrivals = List<(Need, World)>()
   for action in plan {
     for need in action.needs {
-      if not meets(world, need) { return Run { end: world, stuck_on: need } }
+      arrivals.push((need, world))
+      if not meets(world, need) { return Run { end: world, stuck_on: need, arrivals } }
     }
 
     world = changed(world, action.sets)
   }
 
-  Run { end: world, stuck_on: none }
+  Run { end: world, stuck_on: none, arrivals }
 }
 
 // A rollback, and a run of it from each of the worlds in which it may begin.
@@ -68,6 +74,10 @@ pub fn Rollback.finished(self) -> List<World> {
 
 pub fn Rollback.stuck_on(self, need: Need) -> List<World> {
   @runs.filter(run => run.stuck_on == need).map(run => run.end)
+}
+
+pub fn Rollback.arrivals(self, need: Need) -> List<World> {
+  @runs.flat_map(run => run.arrivals.filter(arrival => arrival.0 == need).map(arrival => arrival.1))
 }
 
 // The protected facts that some finished run hasn't brought back.
@@ -91,6 +101,8 @@ pub data Stage {
   unmet: List<Need>,
   failure: Rollback,
   back_out: Rollback,
+  // Whether the work could be called off as the step begins.
+  had_way_back: Bool,
   is_reversible: Bool,
   is_warned: Bool,
 }
@@ -114,6 +126,7 @@ pub fn Night.new(book: Runbook) -> Night {
   var night = Night {}, worlds = starting_worlds(book.facts), way_back = List<Action>()
   for index, step in book.steps {
     before = copy worlds
+    had_way_back = Rollback(worlds, way_back).works(book.facts)
     unmet = step.action.needs.filter(need => worlds.any(world => not meets(world, need)))
       + step.checks.map(looked_for).filter(check => not worlds.any(world => meets(world, check)))
 
@@ -140,6 +153,7 @@ pub fn Night.new(book: Runbook) -> Night {
       is_reversible: failure.works(book.facts) and back_out.works(book.facts),
       is_warned: book.steps[..index + 1].any(earlier => earlier.is_announced),
       worlds: before,
+      had_way_back,
       unmet,
       failure,
       back_out,

@@ -1,0 +1,187 @@
+// Compares every word that the checker prints with what the model's runs say it should. Values and
+// culprits are listed in the order in which the runs first show them.
+
+import ./drafts
+import ./model { Night, Rollback, World, meets, protected }
+import ./parse { parse }
+import ./report { report }
+import ./review { review }
+import ./runbook { Assignment, Fact, Need, Runbook }
+
+fn values_in(worlds: [World], fact: Int) -> List<Text> {
+  var values = List<Text>()
+  for world in worlds { values.push_unique(world[fact].value) }
+  values
+}
+
+fn customer(facts: [Fact], worlds: [World]) -> Text {
+  parts = protected(facts).map(fact => match values_in(worlds, fact) {
+    [value] => "{facts[fact].name} = {value}"
+    values => "{facts[fact].name} = {values.join(" or ")} (uncertain)"
+  })
+
+  parts.join(", ")
+}
+
+fn culprit(held: Assignment) -> Text {
+  match held.source {
+    :start => "{held.value} (from the start, line {held.line})"
+    :check(step) => "{held.value} (checked by step {step}, line {held.line})"
+    :step(step) => "{held.value} (set by step {step}, line {held.line})"
+    :failure(step) => "{held.value} (left by the failure of step {step}, line {held.line})"
+    :rollback(step) => "{held.value} (set by the rollback of step {step}, line {held.line})"
+  }
+}
+
+// `worlds` are all those in which the need is put to the test.
+fn blame(need: Need, worlds: [World]) -> Text {
+  var culprits = List<Text>()
+  for world in worlds {
+    if not meets(world, need) { culprits.push_unique(culprit(world[need.fact])) }
+  }
+
+  verb = if worlds.any(world => meets(world, need)) { "may be" } else { "is" }
+  "but it {verb} {culprits.join(" or ")}."
+}
+
+fn unmet(facts: [Fact], need: Need, worlds: [World]) -> Text {
+  "Line {need.line} needs {facts[need.fact].name} = {need.values.join(" or ")}, {blame(need, worlds)}"
+}
+
+fn endings(facts: [Fact], rollback: Rollback) -> List<Text> {
+  var lines = List<Text>(), subject = "The rollback"
+  for action in rollback.plan {
+    for need in action.needs {
+      stuck = rollback.stuck_on(need)
+      if stuck.is_empty() { continue }
+      arrivals = rollback.arrivals(need)
+      verb = if stuck.size == arrivals.size { "gets" } else { "may get" }
+      lines.push("    {subject} {verb} stuck at \"{action.title}\".")
+      lines.push("      {unmet(facts, need, arrivals)}")
+      lines.push("      The customer is left with: {customer(facts, stuck)}")
+      subject = "Otherwise it"
+    }
+  }
+
+  finished = rollback.finished()
+  lost = rollback.lost(facts)
+  if finished.is_empty() { return lines }
+  if lost.is_empty() {
+    return lines + ["    {subject} restores: {customer(facts, finished)}"]
+  }
+
+  can_restore = finished.any(world => lost.all(id => world[id].value == facts[id].start[0].value))
+  verb = if can_restore { "may not" } else { "doesn't" }
+  lines.push("    {subject} finishes, but {verb} restore service.")
+  for fact in lost {
+    start = facts[fact].start[0]
+    why = blame(Need { fact, values: [start.value], line: start.line }, finished)
+    lines.push("      Protected fact {facts[fact].name} started as {start.value}, {why}")
+  }
+
+  lines + ["      The customer is left with: {customer(facts, finished)}"]
+}
+
+fn verdict(book: Runbook, night: Night, index: Int) -> Text {
+  stage = night.stages[index]
+  if stage.is_reversible {
+    if not book.steps[index].is_announced { return "Reversible" }
+    return "Reversible, though it is announced as the point of no return"
+  }
+
+  if stage.had_way_back {
+    if stage.is_warned {
+      "Point of no return (announced)"
+    } else {
+      "UNANNOUNCED POINT OF NO RETURN"
+    }
+  } else if stage.is_warned {
+    "Not reversible: past the announced point of no return"
+  } else {
+    "NOT REVERSIBLE: past an unannounced point of no return"
+  }
+}
+
+fn entry(book: Runbook, night: Night, index: Int) -> List<Text> {
+  facts = book.facts
+  action = book.steps[index].action
+  stage = night.stages[index]
+  var lines: List<Text> = ["Step {index + 1}: {action.title} (line {action.line})"]
+  lines.push("  {verdict(book, night, index)}")
+  for need in stage.unmet {
+    lines.push("  UNMET NEED: {unmet(facts, need, stage.worlds)}")
+  }
+
+  lines.push("  If it fails: {customer(facts, stage.failure.worlds)}")
+  lines.append(endings(facts, stage.failure))
+  if not stage.back_out.works(facts) {
+    lines.push("  If it succeeds and is backed out: {customer(facts, stage.back_out.worlds)}")
+    lines.append(endings(facts, stage.back_out))
+  }
+
+  lines + [""]
+}
+
+fn summary(book: Runbook, night: Night) -> List<Text> {
+  word = if night.passes() { "PASSED" } else { "FAILED" }
+  count = night.stages.count(stage => stage.is_reversible)
+  var lines: List<Text> = ["{word}. Reversible steps: {count} of {book.steps.size}."]
+  for index, stage in night.stages {
+    name = "  Step {index + 1} (line {book.steps[index].action.line})"
+    if not stage.unmet.is_empty() { lines.push("{name} may not have what it needs.") }
+    if stage.had_way_back and not stage.is_reversible and not stage.is_warned {
+      lines.push("{name} is an unannounced point of no return.")
+    }
+
+    if book.steps[index].is_announced {
+      lines.push("{name} is announced as the point of no return.")
+    }
+  }
+
+  lines
+}
+
+pub fn expected_report(book: Runbook, night: Night) -> List<Text> {
+  var lines = List<Text>()
+  if book.title is some(title) { lines = [title, ""] }
+  for index in 0..book.steps.size { lines.append(entry(book, night, index)) }
+  lines.push("If every step succeeds: {customer(book.facts, night.finish)}")
+  lines + [""] + summary(book, night)
+}
+
+// Returns what was printed.
+fn expect_printout(seed: u64) -> Text {
+  draft = drafts.draw(seed)
+  book = parse(draft.text())
+  printed = report(book, review(book))
+  expect printed == expected_report(draft.book, Night(draft.book)).join("\n") + "\n"
+  printed
+}
+
+test "it prints what the model says" (seed: u64) { _ = expect_printout(seed) }
+
+// The drawn runbooks have to lead to every kind of line, or the comparison would show little.
+const rare_phrases: List<Text> = [
+  "Reversible, though",
+  "Point of no return (announced)",
+  "Not reversible: past",
+  "UNANNOUNCED POINT",
+  "NOT REVERSIBLE: past",
+  "UNMET NEED",
+  "Otherwise it gets stuck",
+  "Otherwise it may get stuck",
+  "Otherwise it restores",
+  "Otherwise it finishes, but may not",
+  "Otherwise it finishes, but doesn't",
+  "(checked by step",
+  "(set by the rollback of step",
+  ") or ok (left by the failure of step",
+  "(uncertain), ",
+  "PASSED",
+]
+
+test "it does for a thousand runbooks, which between them print every kind of line" {
+  set_time_limit(120s)
+  printouts = List.filled_by(1000, seed => expect_printout(u64(seed)))
+  expect rare_phrases.filter(phrase => printouts.count(text => text.contains(phrase)) < 20) == []
+}
