@@ -1,4 +1,7 @@
 import server/scenarios { CommandResult, run_command, write_file }
+import ./drafts
+import ./model { Night }
+import ./printout { expected_report, expected_step }
 
 const router: [u8] = embed "../examples/router.runbook"
 const router_report: [u8] = embed "../test/golden/router.txt"
@@ -53,6 +56,22 @@ test "--step walks through one failure, and exits as the whole runbook does" wit
     expect run_command("router --step 5")
       == CommandResult { exit_code: 2, stderr: "router: there is no step 5\n" }
     expect run_command("router --step 0").exit_code == 2
+  })
+}
+
+test "the command prints and exits as the model says, with or without --step" (seed: u64)
+    with scenarios {
+  draft = drafts.draw(seed)
+  night = Night(draft.book)
+  exit_code = if night.passes() { 0 } else { 1 }
+  with_tool(() => {
+    write_file("night", draft.text())
+    expect run_command("night")
+      == CommandResult { exit_code, stdout: expected_report(draft.book, night) }
+    for index in 0..draft.book.steps.size {
+      expect run_command("night --step {index + 1}")
+        == CommandResult { exit_code, stdout: expected_step(draft.book, night, index) }
+    }
   })
 }
 

@@ -4,9 +4,10 @@
 import ./drafts
 import ./model { Night, Rollback, World, meets, protected }
 import ./parse { parse }
-import ./report { report }
+import ./report { report, step_report }
 import ./review { review }
 import ./runbook { Assignment, Fact, Need, Runbook }
+import ./walkthrough { walkthrough }
 
 fn values_in(worlds: [World], fact: Int) -> List<Text> {
   var values = List<Text>()
@@ -141,20 +142,71 @@ fn summary(book: Runbook, night: Night) -> List<Text> {
   lines
 }
 
-pub fn expected_report(book: Runbook, night: Night) -> List<Text> {
+pub fn expected_report(book: Runbook, night: Night) -> Text {
   var lines = List<Text>()
   if book.title is some(title) { lines = [title, ""] }
   for index in 0..book.steps.size { lines.append(entry(book, night, index)) }
   lines.push("If every step succeeds: {customer(book.facts, night.finish)}")
-  lines + [""] + summary(book, night)
+  (lines + [""] + summary(book, night) + [""]).join("\n")
 }
 
-// Returns what was printed.
+fn knowledge(facts: [Fact], worlds: [World]) -> List<Text> {
+  var known = List<Text>(), uncertain = List<Text>(), lines = List<Text>()
+  for id, fact in facts {
+    match values_in(worlds, id) {
+      [] => {}
+      [value] => known.push("{fact.name} = {value}")
+      values => uncertain.push("{fact.name} = {values.join(" or ")}")
+    }
+  }
+
+  if not known.is_empty() { lines.push("  Known: {known.join(", ")}") }
+  if not uncertain.is_empty() { lines.push("  Uncertain: {uncertain.join(", ")}") }
+  lines
+}
+
+// What `--step` prints. It's made from the same runs as the step's entry in the report.
+pub fn expected_step(book: Runbook, night: Night, index: Int) -> Text {
+  facts = book.facts
+  failed = book.steps[index].action
+  rollback = night.stages[index].failure
+  var lines: List<Text> = ["Step {index + 1} fails: {failed.title} (line {failed.line})"]
+  lines.append(knowledge(facts, rollback.worlds))
+  if rollback.plan.is_empty() { lines.extend(["", "There are no rollback actions to run."]) }
+
+  var going = rollback.worlds
+  for position, action in rollback.plan {
+    lines.extend(["", "Rollback action {position + 1}: {action.title} (line {action.line})"])
+    if going.is_empty() { lines.push("  Never reached.") }
+    for need in action.needs {
+      stuck = rollback.stuck_on(need)
+      if stuck.is_empty() { continue }
+      arrivals = rollback.arrivals(need)
+      label = if stuck.size == arrivals.size { "STUCK" } else { "MAY GET STUCK" }
+      lines.push("  {label}: {unmet(facts, need, arrivals)}")
+    }
+
+    going = Rollback(going, [action]).finished()
+    lines.append(knowledge(facts, going))
+  }
+
+  (lines + [""] + entry(book, night, index) + summary(book, night) + [""]).join("\n")
+}
+
+// Returns all that was printed.
 fn expect_printout(seed: u64) -> Text {
   draft = drafts.draw(seed)
+  night = Night(draft.book)
   book = parse(draft.text())
-  printed = report(book, review(book))
-  expect printed == expected_report(draft.book, Night(draft.book)).join("\n") + "\n"
+  found = review(book)
+  var printed = report(book, found)
+  expect printed == expected_report(draft.book, night)
+  for index in 0..book.steps.size {
+    one_step = "{walkthrough(book, index)}\n{step_report(book, found, index)}"
+    expect one_step == expected_step(draft.book, night, index)
+    printed.add(one_step)
+  }
+
   printed
 }
 
@@ -178,6 +230,10 @@ const rare_phrases: List<Text> = [
   ") or ok (left by the failure of step",
   "(uncertain), ",
   "PASSED",
+  "  STUCK: ",
+  "  MAY GET STUCK: ",
+  "Never reached.",
+  "There are no rollback actions",
 ]
 
 test "it does for a thousand runbooks, which between them print every kind of line" {
