@@ -27,4 +27,4 @@ None.
 - If the way back is lost, regained and lost again, each loss is marked as a point of no return.
 - The rollback after a step succeeds is only printed if it doesn't restore service.
 - With `--step`, the summary and the exit code are still those of the whole runbook.
-- Reading stops at the first mistake. A runbook with no steps, a fact that isn't declared, a comment at the end of an equation, and any control character or direction mark other than a tab or a line ending are all mistakes.
+- Reading stops at the first mistake, which is the one on the earliest line. A runbook with no steps, a fact that isn't declared, a comment at the end of an equation, and any control character or direction mark other than a tab or a line ending are all mistakes.

@@ -5,7 +5,7 @@ import random
 import ./runbook { Action, Assignment, Fact, FactId, Need, Runbook, Source, Step }
 
 pub data Draft { book: Runbook, lines: List<DraftLine>, line_ending: Text }
-pub data DraftLine { indent: Text, text: Text, place: Place }
+pub data DraftLine { indent: Text, text: Text, place: Place, keyword: Text = "" }
 
 // What a line is directly under. A filler is a blank line or a comment.
 pub type Place = top | step | rollback_action | filler
@@ -55,7 +55,7 @@ fn Author.write(edit self, place: Place, indent: Str, keyword: Str, rest: Str = 
   gap = @one_of([" ", " ", "  ", "\t"])
   tail = if rest.is_empty() { "" } else { "{gap}{rest}" }
   text = "{keyword.replace(" ", gap)}{tail}{@one_of(["", "", " ", "\t"])}"
-  @lines.push(DraftLine { indent, text, place })
+  @lines.push(DraftLine { indent, text, place, keyword })
   @lines.size
 }
 

@@ -8,15 +8,35 @@ pub data SyntaxError { line: Int?, message: Text }
 // A line that isn't blank or a comment. `text` doesn't include the indentation.
 type Line { number: Int, indent: Str, text: Str }
 
-// A line, and the lines that are indented under it.
-type Block { head: Line, body: [Line] }
+// A line, and the lines that are indented under it. The head has to line up with `first_sibling`.
+type Block { head: Line, body: [Line], first_sibling: Line }
 
 type FactIds = Map<Text, FactId>
 
 pub fn parse(text: Str) -> Runbook {
+  (lines, unreadable) = significant_lines(text)
+  book = parse_lines(lines)
+  if unreadable is some(error) { fail error }
+
+  // Either mistake would let a runbook pass with nothing checked.
+  if book.steps.is_empty() {
+    fail SyntaxError { line: none, message: "there are no steps" }
+  }
+
+  if not book.facts.any(fact => fact.is_protected) {
+    fail SyntaxError {
+      line: none,
+      message: "no fact is protected: add a line such as `protect service = up`",
+    }
+  }
+
+  book
+}
+
+fn parse_lines(lines: [Line]) -> Runbook {
   var book = Runbook {}, ids = FactIds()
-  lines = significant_lines(text)
   for block in blocks(lines) {
+    block.refuse_misalignment()
     line = block.head
     if line.after("step") is some(title) {
       book.steps.push(parse_step(block, title, book.steps.size + 1, ids))
@@ -37,22 +57,12 @@ pub fn parse(text: Str) -> Runbook {
     block.refuse_body()
   }
 
-  // Either mistake would let a runbook pass with nothing checked.
-  if book.steps.is_empty() {
-    fail SyntaxError { line: none, message: "there are no steps" }
-  }
-
-  if not book.facts.any(fact => fact.is_protected) {
-    fail SyntaxError {
-      line: none,
-      message: "no fact is protected: add a line such as `protect service = up`",
-    }
-  }
-
   book
 }
 
-fn significant_lines(text: Str) -> List<Line> {
+// Stops at a line that has a control character, and returns that mistake too. The caller reports
+// it unless there's an earlier one.
+fn significant_lines(text: Str) -> (List<Line>, SyntaxError?) {
   var lines = List<Line>()
   for index, whole in text.lines() {
     rest = whole.trim_start()
@@ -61,31 +71,39 @@ fn significant_lines(text: Str) -> List<Line> {
     // Such a character could make a person read the line differently from the checker.
     for c in whole.chars {
       if c != '\t' and c.is_unsafe_to_print() {
-        fail line.error("there is a control character, U+{Int(c).hex(4).upper_ascii()}")
+        return (lines, line.error("there is a control character, U+{Int(c).hex(4).upper_ascii()}"))
       }
     }
 
     if not (line.text.is_empty() or line.text.starts_with("#")) { lines.push(line) }
   }
 
-  lines
+  (lines, none)
 }
 
-// Splits lines into blocks, whose heads all have the indentation of the first.
+// Splits lines into blocks. A line is a head unless it's indented further than the first. One that
+// doesn't line up is only refused when its turn comes, so that an earlier mistake is found first.
 fn blocks(lines: [Line]) -> List<Block> {
   var found = List<Block>(), start = 0
-  for index, line in lines {
-    if not line.indent.starts_with(lines[0].indent) {
-      fail line.error("its indentation doesn't line up with line {lines[0].number}")
-    }
-
-    if index + 1 == lines.size or lines[index + 1].indent == lines[0].indent {
-      found.push(Block { head: lines[start], body: lines[start + 1..index + 1] })
+  for index in 0..lines.size {
+    if index + 1 == lines.size or not lines[index + 1].is_deeper_than(lines[0]) {
+      body = lines[start + 1..index + 1]
+      found.push(Block { head: lines[start], body, first_sibling: lines[0] })
       start = index + 1
     }
   }
 
   found
+}
+
+fn Line.is_deeper_than(self, other: Line) -> Bool {
+  @indent.starts_with(other.indent) and @indent != other.indent
+}
+
+fn Block.refuse_misalignment(self) {
+  if @head.indent != @first_sibling.indent {
+    fail @head.error("its indentation doesn't line up with line {@first_sibling.number}")
+  }
 }
 
 fn Block.refuse_body(self) {
@@ -127,6 +145,7 @@ fn parse_fact(line: Line, id: FactId) -> Fact {
 fn parse_step(block: Block, title: Str, number: Int, ids: FactIds) -> Step {
   var step = Step { action: new_action(block.head, title) }
   for inner in blocks(block.body) {
+    inner.refuse_misalignment()
     line = inner.head
     if line.after("undo") is some(undo) {
       step.undos.push(parse_rollback_action(inner, undo, number, ids))
@@ -167,6 +186,7 @@ fn parse_step(block: Block, title: Str, number: Int, ids: FactIds) -> Step {
 fn parse_rollback_action(block: Block, title: Str, step_number: Int, ids: FactIds) -> Action {
   var action = new_action(block.head, title)
   for inner in blocks(block.body) {
+    inner.refuse_misalignment()
     if not add_clause(edit action, inner.head, :rollback(step_number), ids) {
       fail inner.head.error("expected `needs` or `sets` in a rollback action")
     }

@@ -124,6 +124,13 @@ test "a control character can't hide a line in a comment" {
   expect step_refusal("  # note\r  sets a = y") == "3: there is a control character, U+000D"
 }
 
+test "of two mistakes, the earlier one is reported" {
+  expect refusal("  // note\nprotect a = x").starts_with("1: expected `runbook`")
+  expect step_refusal("   // note\n  sets a = y").starts_with("3: expected `needs`")
+  expect step_refusal("  set a = y\n{each(" atomic", "# \u{1b}")}")
+    .starts_with("3: expected `needs`")
+}
+
 table Piece   | text: Str {
   step        | "step "
   undo        | "undo "
