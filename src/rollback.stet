@@ -3,6 +3,7 @@
 
 import ./meaning { comes_back, failure_actions, is_restored, undo_actions }
 import ./runbook { Action, Fact, Need, Step }
+import ./runs { Run, lists_losses, names, tells_of }
 import ./state { Reading, State, UnmetNeed }
 
 // The actions that back out of steps that have all succeeded: the latest step's come first.
@@ -30,7 +31,21 @@ pub data Stop { action_title: Text, unmet: UnmetNeed, customer: List<Reading> }
 // A rollback that is under way. `state` covers the runs that are still going, if there are any.
 pub data Progress { state: State?, stops: List<Stop> = [] }
 
+// Whether a run is among those that are still going, or has a stop that names it.
+spec fn Progress.covers(self, facts: [Fact], run: Run) -> Bool {
+  run.world.size == facts.size
+    and if run.stuck is none {
+      @state is some(state) and state.includes(run.world)
+    } else {
+      any stop in @stops { names(stop, facts, run) }
+    }
+}
+
 pub fn Progress.perform(edit self, action: Action, facts: [Fact]) {
+  claim every run: Run {
+    if (old self).covers(facts, run) { @covers(facts, run.perform(action)) }
+  }
+
   claim @stops.size >= old @stops.size
   claim if (old @state) is some(before) {
     if before.always_allows(action.needs) {
@@ -51,6 +66,12 @@ pub fn Progress.perform(edit self, action: Action, facts: [Fact]) {
       }
     }
 
+    invariant every run: Run {
+      if (old self).covers(facts, run) {
+        @covers(facts, run.meet_all(action.needs[..at], action.title))
+      }
+    }
+
     @meet(need, action.title, facts)
   }
 
@@ -59,6 +80,10 @@ pub fn Progress.perform(edit self, action: Action, facts: [Fact]) {
 
 // Parts the runs that meet a need from those that get stuck on it.
 fn Progress.meet(edit self, need: Need, action_title: Str, facts: [Fact]) {
+  claim every run: Run {
+    if (old self).covers(facts, run) { @covers(facts, run.meet(need, action_title)) }
+  }
+
   claim @stops.size >= old @stops.size
   claim if (old @state) is some(before) {
     need.fact < before.facts.size
@@ -99,6 +124,9 @@ pub spec fn always_comes_back(facts: [Fact], state: State, plan: [Action]) -> Bo
 pub fn roll_back(facts: [Fact], from: State, plan: [Action]) -> Outcome {
   require from.facts.size == facts.size
   claim result.restores_service() == always_comes_back(facts, from, plan)
+  claim every run: Run {
+    if from.includes(run.world) { tells_of(result, facts, run.world, plan) }
+  }
 
   var progress = Progress { state: from }
   for at, action in plan {
@@ -108,6 +136,12 @@ pub fn roll_back(facts: [Fact], from: State, plan: [Action]) -> Outcome {
         and always_comes_back(facts, from, plan) == always_comes_back(facts, state, plan[at..])
     } else {
       not always_comes_back(facts, from, plan)
+    }
+
+    invariant every run: Run {
+      if run.stuck is none and from.includes(run.world) {
+        progress.covers(facts, run.follow(plan[..at]))
+      }
     }
 
     progress.perform(action, facts)
@@ -127,8 +161,20 @@ fn unrestored(facts: [Fact], state: State) -> List<UnmetNeed> {
     every held in state.facts[id] { is_restored(facts[id], held.value) }
   }
 
+  claim every run: Run {
+    if state.includes(run.world) { lists_losses(result, facts, run.world) }
+  }
+
   var found = List<UnmetNeed>()
   for id, fact in facts {
+    invariant every earlier in 0..id {
+      every held in state.facts[earlier] {
+        if not is_restored(facts[earlier], held.value) {
+          any unmet in found { unmet.need.fact == earlier and unmet.culprits.has(held) }
+        }
+      }
+    }
+
     if not fact.is_protected { continue }
     goal = Need { fact: id, values: [fact.start[0].value], line: fact.start[0].line }
     if state.unmet(goal) is some(unmet) { found.push(unmet) }

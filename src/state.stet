@@ -3,12 +3,18 @@
 
 import ./meaning { allows, last_change, last_change_by, partial_changes }
 import ./runbook { Assignment, Candidates, Fact, FactId, Need, Step }
+import ./runs { Run, shows }
 
 // For each fact, the lines that may have been the last to give it a value. The fact is known if
 // they all agree, and uncertain otherwise.
 pub data State { facts: List<Candidates> }
 
 pub fn State.at_start(facts: [Fact]) -> State { State { facts: facts.map(fact => fact.start) } }
+
+// Whether the system may really be in this world.
+pub spec fn State.includes(self, world: [Assignment]) -> Bool {
+  world.size == @facts.size and every fact in 0..world.size { @facts[fact].has(world[fact]) }
+}
 
 pub spec fn State.is_changed_from(self, before: State, changes: [Assignment]) -> Bool {
   @facts.size == before.facts.size and every fact in 0..@facts.size {
@@ -131,6 +137,12 @@ pub fn State.unmet(self, need: Need) -> UnmetNeed? {
     unmet.is_certain == every held in @facts[need.fact] { not need.values.has(held.value) }
   }
 
+  // The culprits are exactly the lines that may have left a value that won't do.
+  claim if result is some(unmet) {
+    unmet.need == need
+      and unmet.culprits == @facts[need.fact].filter(held => not need.values.has(held.value))
+  }
+
   culprits = @facts[need.fact].filter(held => not need.values.has(held.value))
   if culprits.is_empty() { return none }
   UnmetNeed { need, is_certain: culprits.size == @facts[need.fact].size, culprits }
@@ -143,6 +155,8 @@ pub fn State.assume(edit self, need: Need) {
 
 // The fact's possible values, without repeats.
 pub fn State.values(self, fact: FactId) -> List<Text> {
+  claim fact < @facts.size and every held in @facts[fact] { result.has(held.value) }
+
   Set.of(@facts[fact].map(held => held.value)).keys()
 }
 
@@ -153,8 +167,21 @@ pub fn Reading.is_uncertain(self) -> Bool { @values.size > 1 }
 
 // The customer's state is that of the protected facts.
 pub fn State.customer(self, facts: [Fact]) -> List<Reading> {
+  claim every run: Run {
+    if @includes(run.world) and run.world.size == facts.size { shows(result, facts, run.world) }
+  }
+
   var readings = List<Reading>()
   for id, fact in facts {
+    invariant every earlier in 0..id {
+      if facts[earlier].is_protected {
+        earlier < @facts.size and any reading in readings {
+          reading.fact == earlier
+            and every held in @facts[earlier] { reading.values.has(held.value) }
+        }
+      }
+    }
+
     if fact.is_protected { readings.push(Reading { fact: id, values: @values(id) }) }
   }
 
