@@ -3,6 +3,7 @@
 import ./meaning
 import ./rollback { Outcome, plan_after_failure, plan_after_success, roll_back }
 import ./runbook { Assignment, Fact, Runbook, Step }
+import ./runs { Run, can_reach, shows, tells_of_back_out, tells_of_failure }
 import ./state { Reading, State, UnmetNeed }
 
 pub data Review {
@@ -51,6 +52,12 @@ pub spec fn is_true_of(verdict: Verdict, book: Runbook, index: Int) -> Bool {
   }
 }
 
+pub spec fn StepReview.tells_of_every_run(self, book: Runbook, index: Int) -> Bool {
+  0 <= index < book.steps.size
+    and tells_of_failure(@failure, book.facts, book.steps[..index], book.steps[index])
+    and tells_of_back_out(@back_out, book.facts, book.steps[..index + 1])
+}
+
 pub fn Review.passes(self) -> Bool { @steps.all(step => step.is_acceptable()) }
 
 fn StepReview.is_acceptable(self) -> Bool { @unmet.is_empty() and @verdict.is_acceptable }
@@ -64,11 +71,16 @@ pub fn review(book: Runbook) -> Review {
 
   claim every index, step in result.steps { is_true_of(step.verdict, book, index) }
   claim result.passes() == every index in 0..book.steps.size { meaning.is_acceptable(book, index) }
+  claim every index, step in result.steps { step.tells_of_every_run(book, index) }
+  claim every run: Run {
+    if can_reach(book.facts, book.steps, run.world) { shows(result.finish, book.facts, run.world) }
+  }
 
   var state = State.at_start(book.facts), steps = List<StepReview>(), is_warned = false
   for index, step in book.steps {
     // The forward run is the one in which every earlier step has succeeded.
     invariant state.is_after(book.facts, book.steps[..index])
+    invariant state.has_origins(book.facts, book.steps[..index])
     invariant is_warned == meaning.is_warned(book, index - 1)
 
     // Each verdict so far is the right one.
@@ -78,6 +90,7 @@ pub fn review(book: Runbook) -> Review {
     }
 
     invariant every at, earlier in steps { is_true_of(earlier.verdict, book, at) }
+    invariant every at, earlier in steps { earlier.tells_of_every_run(book, at) }
     invariant (index == 0 or steps[index - 1].back_out.restores_service())
       == meaning.can_back_out(book.facts, book.steps[..index])
 
@@ -120,6 +133,7 @@ fn impossible_check(state: State, check: Assignment) -> UnmetNeed? {
 fn after_failure(facts: [Fact], done: [Step], state: State, step: Step) -> Outcome {
   proved require state.is_after(facts, done)
   claim result.restores_service() == meaning.survives_failure(facts, done, step)
+  claim if state.has_origins(facts, done) { tells_of_failure(result, facts, done, step) }
 
   roll_back(facts, state.after_failure(step), plan_after_failure(done, step))
 }
@@ -127,6 +141,7 @@ fn after_failure(facts: [Fact], done: [Step], state: State, step: Step) -> Outco
 fn after_success(facts: [Fact], done: [Step], state: State) -> Outcome {
   proved require state.is_after(facts, done)
   claim result.restores_service() == meaning.can_back_out(facts, done)
+  claim if state.has_origins(facts, done) { tells_of_back_out(result, facts, done) }
 
   roll_back(facts, state, plan_after_success(done))
 }

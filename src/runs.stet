@@ -2,9 +2,9 @@
 // meaning.stet this is only for the claims, but it follows all the facts together, each with the
 // line that gave it its value.
 
-import ./meaning { last_change }
+import ./meaning { failure_actions, last_change, partial_changes, undo_actions }
 import ./rollback { Outcome, Stop }
-import ./runbook { Action, Assignment, Fact, Need }
+import ./runbook { Action, Assignment, Fact, Need, Step }
 import ./state { Reading, UnmetNeed }
 
 // A world is one real state of the system: for each fact, the line that gave it its value.
@@ -40,6 +40,42 @@ pub spec fn Run.perform(self, action: Action) -> Run {
 pub spec fn Run.follow(self, plan: [Action]) -> Run {
   last = plan.last() else return self
   @follow(plan[..plan.size - 1]).perform(last)
+}
+
+// A check only becomes a fact's origin if the fact wasn't certain to have that value.
+pub spec fn origins_after_checks(
+  held: [Assignment],
+  checks: [Assignment],
+  fact: Int,
+) -> [Assignment] {
+  last = checks.last() else return held
+  before = origins_after_checks(held, checks[..checks.size - 1], fact)
+  if last.fact == fact and any line in before { line.value != last.value } {
+    [last]
+  } else {
+    before
+  }
+}
+
+// The lines that may have given a fact its value, once these steps have succeeded.
+pub spec fn origins(start: [Assignment], done: [Step], fact: Int) -> [Assignment] {
+  last = done.last() else return start
+  if last_change(last.action.sets, fact) is some(change) { return [change] }
+  origins_after_checks(origins(start, done[..done.size - 1], fact), last.checks, fact)
+}
+
+// Whether these steps can leave the system in this world, if they all succeed.
+pub spec fn can_reach(facts: [Fact], done: [Step], world: [Assignment]) -> Bool {
+  world.size == facts.size
+    and every fact in 0..facts.size { origins(facts[fact].start, done, fact).has(world[fact]) }
+}
+
+// The same, if the next step then fails, having made any part of its changes.
+pub spec fn can_fail_in(facts: [Fact], done: [Step], failed: Step, world: [Assignment]) -> Bool {
+  world.size == facts.size and every fact in 0..facts.size {
+    origins(facts[fact].start, done, fact).has(world[fact])
+      or (world[fact].fact == fact and partial_changes(failed).has(world[fact]))
+  }
 }
 
 // Whether each protected fact is listed with the value that it has in this world.
@@ -85,4 +121,20 @@ pub spec fn tells_of(outcome: Outcome, facts: [Fact], world: [Assignment], plan:
     } else {
       any stop in outcome.stops { names(stop, facts, run) }
     }
+}
+
+pub spec fn tells_of_failure(outcome: Outcome, facts: [Fact], done: [Step], failed: Step) -> Bool {
+  opaque
+  every run: Run {
+    if can_fail_in(facts, done, failed, run.world) {
+      tells_of(outcome, facts, run.world, failure_actions(done, failed))
+    }
+  }
+}
+
+pub spec fn tells_of_back_out(outcome: Outcome, facts: [Fact], done: [Step]) -> Bool {
+  opaque
+  every run: Run {
+    if can_reach(facts, done, run.world) { tells_of(outcome, facts, run.world, undo_actions(done)) }
+  }
 }

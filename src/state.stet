@@ -3,7 +3,7 @@
 
 import ./meaning { allows, last_change, last_change_by, partial_changes }
 import ./runbook { Assignment, Candidates, Fact, FactId, Need, Step }
-import ./runs { Run, shows }
+import ./runs { Run, origins, origins_after_checks, shows }
 
 // For each fact, the lines that may have been the last to give it a value. The fact is known if
 // they all agree, and uncertain otherwise.
@@ -64,6 +64,12 @@ pub spec fn State.is_after(self, facts: [Fact], done: [Step]) -> Bool {
   }
 }
 
+// Whether each fact is put down to just the lines that may have given it its value by then.
+pub spec fn State.has_origins(self, facts: [Fact], done: [Step]) -> Bool {
+  @facts.size == facts.size
+    and every fact in 0..facts.size { @facts[fact] == origins(facts[fact].start, done, fact) }
+}
+
 // Whether the fact is already certain to pass any of these checks that is about it.
 spec fn State.is_only_confirmed(self, fact: Int, checks: [Assignment]) -> Bool {
   0 <= fact < @facts.size and every check in checks {
@@ -92,6 +98,12 @@ pub fn State.complete(edit self, step: Step) {
     if last_change(step.action.sets, fact) is none
         and last_change(step.checks, fact) is some(check) {
       every held in @facts[fact] { held.value == check.value }
+    }
+  }
+
+  claim every fact in 0..@facts.size {
+    if last_change(step.action.sets, fact) is none {
+      @facts[fact] == origins_after_checks((old @facts)[fact], step.checks, fact)
     }
   }
 
