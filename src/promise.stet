@@ -1,9 +1,11 @@
-// The harm that must never happen, from the technician's side: being stranded without a warning.
+// The harms that must never happen, from the technician's side: being stranded without a warning,
+// being left in a state that the review didn't give, and not being told which line is to blame.
 // meaning.stet reasons about one fact at a time, so here a whole night is acted out on all of them.
 
 import ./meaning
 import ./review { Review, is_true_of, review }
 import ./runbook { Action, Assignment, Fact, Runbook, Step }
+import ./runs { Run, can_fail_in, origins, origins_after_checks, tells_of }
 
 // A world is one real state of the system: a value for each fact, in order.
 spec fn changed(world: [Text], changes: [Assignment]) -> [Text] {
@@ -157,4 +159,148 @@ proof fn fact_by_fact(facts: [Fact], start: [Text], world: [Text], plan: [Action
   if plan.first() is some(action) {
     fact_by_fact(facts, start, changed(world, action.sets), plan[1..])
   }
+}
+
+// The world of a real night, with a line for each fact's value.
+spec fn with_lines(facts: [Fact], start: [Text], done: [Step], made: [Assignment]) -> [Assignment] {
+  claim result.size == facts.size
+  claim every fact in 0..facts.size { result[fact] == line_of(facts, start, done, made, fact) }
+
+  range_list(0, facts.size).map(fact => line_of(facts, start, done, made, fact))
+}
+
+spec fn line_of(
+  facts: [Fact],
+  start: [Text],
+  done: [Step],
+  made: [Assignment],
+  fact: Int,
+) -> Assignment {
+  require 0 <= fact < facts.size
+
+  value = meaning.value_after_steps(done, fact, start.get(fact) else "")
+  meaning.last_change(made, fact)
+    else origins(facts[fact].start, done, fact).first_where(line => line.value == value)
+    else facts[fact].start[0]
+}
+
+// The technician is never left in a state that the review didn't give. Whatever the uncertain facts
+// really were, and whatever part of the step was done, it tells of the run from there.
+pub proof fn nothing_is_left_out(book: Runbook, start: [Text], index: Size, made: [Assignment]) {
+  require index < book.steps.size
+  require is_possible_start(book.facts, start) and is_part_of(made, book.steps[index])
+
+  spec done = book.steps[..index]
+  spec world = with_lines(book.facts, start, done, made)
+  claim every fact, line in world { line.value == changed(after_steps(start, done), made)[fact] }
+  claim if review(book) returns found {
+    plan = meaning.failure_actions(done, book.steps[index])
+    tells_of(found.steps[index].failure, book.facts, world, plan)
+  }
+
+  prove every fact in 0..book.facts.size {
+    any line in origins(book.facts[fact].start, done, fact) {
+      line.value == meaning.value_after_steps(done, fact, start[fact])
+    }
+  } by {
+    each_value_has_an_origin(book.facts[fact].start, done, fact, start[fact])
+  }
+
+  spec run = Run { world, stuck: none }
+  prove can_fail_in(book.facts, done, book.steps[index], run.world)
+}
+
+proof fn each_value_has_an_origin(start: [Assignment], done: [Step], fact: Int, value: Text) {
+  require any line in start { line.value == value }
+  claim any line in origins(start, done, fact) {
+    line.value == meaning.value_after_steps(done, fact, value)
+  }
+
+  if done.last() is some(last) {
+    each_value_has_an_origin(start, done[..done.size - 1], fact, value)
+    checks_settle(origins(start, done[..done.size - 1], fact), last.checks, fact)
+  }
+}
+
+proof fn checks_settle(held: [Assignment], checks: [Assignment], fact: Int) {
+  require held.size > 0
+
+  spec after = origins_after_checks(held, checks, fact)
+  claim if meaning.last_change(checks, fact) is some(check) {
+    after.size > 0 and every line in after { line.value == check.value }
+  } else {
+    after == held
+  }
+}
+
+// Whether the step leaves the fact as `change` set it, though it may confirm that.
+spec fn leaves_alone(step: Step, change: Assignment) -> Bool {
+  (every other in step.action.sets { other.fact != change.fact })
+    and every check in step.checks { check.fact != change.fact or check.value == change.value }
+}
+
+// A technician who gets stuck on something that's gone is told which action needs it and which
+// line removed it, however often that was confirmed since.
+pub proof fn the_removal_is_blamed(
+  book: Runbook,
+  removal: Assignment,
+  removed_at: Size,
+  index: Size,
+  world: [Assignment],
+) {
+  require removed_at < index < book.steps.size and removal.fact < book.facts.size
+  require meaning.last_change(book.steps[removed_at].action.sets, removal.fact) == removal
+  require every later in removed_at + 1..index { leaves_alone(book.steps[later], removal) }
+
+  // Neither the step that fails nor the rollback touches the fact.
+  spec done = book.steps[..index]
+  spec plan = meaning.failure_actions(done, book.steps[index])
+
+  require every change in meaning.partial_changes(book.steps[index]) { change.fact != removal.fact }
+  require every action in plan { meaning.last_change(action.sets, removal.fact) is none }
+  require can_fail_in(book.facts, done, book.steps[index], world)
+
+  spec run = Run { world, stuck: none }
+  claim if review(book) returns found
+      and run.follow(plan).stuck is some(stuck)
+      and stuck.need.fact == removal.fact {
+    any stop in found.steps[index].failure.stops {
+      stop.action_title == stuck.action_title
+        and stop.unmet.need == stuck.need
+        and stop.unmet.culprits.has(removal)
+    }
+  }
+
+  confirming_changes_nothing(book.facts[removal.fact].start, done, removal, removed_at)
+  prove can_fail_in(book.facts, done, book.steps[index], run.world)
+  prove world[removal.fact] == removal
+  is_untouched(run, plan, removal.fact)
+}
+
+proof fn confirming_changes_nothing(
+  start: [Assignment],
+  done: [Step],
+  change: Assignment,
+  at: Size,
+) {
+  require at < done.size and meaning.last_change(done[at].action.sets, change.fact) == change
+  require every later in at + 1..done.size { leaves_alone(done[later], change) }
+  claim origins(start, done, change.fact) == [change]
+
+  if at < done.size - 1 {
+    confirming_changes_nothing(start, done[..done.size - 1], change, at)
+    only_confirms(change, done[done.size - 1].checks)
+  }
+}
+
+proof fn only_confirms(change: Assignment, checks: [Assignment]) {
+  require every check in checks { check.fact != change.fact or check.value == change.value }
+  claim origins_after_checks([change], checks, change.fact) == [change]
+}
+
+proof fn is_untouched(run: Run, plan: [Action], fact: Size) {
+  require fact < run.world.size
+  require every action in plan { meaning.last_change(action.sets, fact) is none }
+  claim run.follow(plan).world.size == run.world.size
+    and run.follow(plan).world[fact] == run.world[fact]
 }

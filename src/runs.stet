@@ -28,6 +28,8 @@ pub spec fn Run.meet(self, need: Need, action_title: Text) -> Run {
 }
 
 pub spec fn Run.meet_all(self, needs: [Need], action_title: Text) -> Run {
+  claim result.world == @world
+
   last = needs.last() else return self
   @meet_all(needs[..needs.size - 1], action_title).meet(last, action_title)
 }
