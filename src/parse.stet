@@ -1,6 +1,7 @@
 // Reads the runbook language, which README.md describes. A runbook is read in two passes: its lines
 // are nested by their indentation, and then each is given its meaning.
 
+import ./accounted { action_has, is_blank_or_comment, runbook_has, step_has }
 import ./runbook { Action, Assignment, Fact, FactId, Need, Runbook, Source, Step }
 
 pub data SyntaxError { line: Int?, message: Text }
@@ -14,6 +15,14 @@ type Block { head: Line, body: [Line], first_sibling: Line }
 type FactIds = Map<Text, FactId>
 
 pub fn parse(text: Str) -> Runbook {
+  // No line is skipped: each one ends up in the runbook, or else the runbook is refused.
+  claim if succeeds {
+    every index, whole in text.lines() {
+      content = whole.trim_start().trim()
+      is_blank_or_comment(content) or runbook_has(result, index + 1, content)
+    }
+  }
+
   (lines, unreadable) = significant_lines(text)
   book = parse_lines(lines)
   if unreadable is some(error) { fail error }
@@ -34,8 +43,18 @@ pub fn parse(text: Str) -> Runbook {
 }
 
 fn parse_lines(lines: [Line]) -> Runbook {
+  claim if succeeds {
+    every line in lines { runbook_has(result, line.number, line.text) }
+  }
+
   var book = Runbook {}, ids = FactIds()
-  for block in blocks(lines) {
+  all = blocks(lines)
+  for at, block in all {
+    invariant every done in all[..at] {
+      runbook_has(book, done.head.number, done.head.text)
+        and every line in done.body { runbook_has(book, line.number, line.text) }
+    }
+
     block.refuse_misalignment()
     line = block.head
     if line.after("step") is some(title) {
@@ -63,8 +82,22 @@ fn parse_lines(lines: [Line]) -> Runbook {
 // Stops at a line that has a control character, and returns that mistake too. The caller reports
 // it unless there's an earlier one.
 fn significant_lines(text: Str) -> (List<Line>, SyntaxError?) {
+  claim if result.1 is none {
+    every index, whole in text.lines() {
+      content = whole.trim_start().trim()
+      is_blank_or_comment(content)
+        or any line in result.0 { line.number == index + 1 and line.text == content }
+    }
+  }
+
   var lines = List<Line>()
   for index, whole in text.lines() {
+    invariant every at in 0..index {
+      content = text.lines()[at].trim_start().trim()
+      is_blank_or_comment(content)
+        or any kept in lines { kept.number == at + 1 and kept.text == content }
+    }
+
     rest = whole.trim_start()
     line = Line { number: index + 1, indent: whole[..whole.size - rest.size], text: rest.trim() }
 
@@ -84,8 +117,17 @@ fn significant_lines(text: Str) -> (List<Line>, SyntaxError?) {
 // Splits lines into blocks. A line is a head unless it's indented further than the first. One that
 // doesn't line up is only refused when its turn comes, so that an earlier mistake is found first.
 fn blocks(lines: [Line]) -> List<Block> {
+  claim every line in lines {
+    any block in result { block.head == line or block.body.has(line) }
+  }
+
   var found = List<Block>(), start = 0
   for index in 0..lines.size {
+    invariant 0 <= start <= index and (index < lines.size or start == index)
+    invariant every at in 0..start {
+      any block in found { block.head == lines[at] or block.body.has(lines[at]) }
+    }
+
     if index + 1 == lines.size or not lines[index + 1].is_deeper_than(lines[0]) {
       body = lines[start + 1..index + 1]
       found.push(Block { head: lines[start], body, first_sibling: lines[0] })
@@ -114,9 +156,9 @@ fn Block.refuse_body(self) {
 
 fn Line.error(self, take message: Text) -> SyntaxError { SyntaxError { line: @number, message } }
 
-// Returns the rest of the line if it begins with the keyword, which may be several words.
-fn Line.after(self, keyword: Str) -> Str? {
-  var rest = @text
+// Returns the rest of the text if it begins with the keyword, which may be several words.
+pub fn after_keyword(text: Str, keyword: Str) -> Str? {
+  var rest = text
   for word in keyword.words() {
     rest = try rest.strip_prefix(word)
     if rest.get(0) is some(next) and not next.is_space() { return none }
@@ -126,9 +168,13 @@ fn Line.after(self, keyword: Str) -> Str? {
   rest
 }
 
+fn Line.after(self, keyword: Str) -> Str? { after_keyword(@text, keyword) }
+
 fn Line.is_just(self, keyword: Str) -> Bool { @after(keyword) == "" }
 
 fn parse_fact(line: Line, id: FactId) -> Fact {
+  claim if succeeds { result.start[0].line == line.number }
+
   protected = line.after("protect")
   rest = protected
     else line.after("fact")
@@ -143,8 +189,20 @@ fn parse_fact(line: Line, id: FactId) -> Fact {
 }
 
 fn parse_step(block: Block, title: Str, number: Int, ids: FactIds) -> Step {
+  claim if succeeds {
+    result.action.line == block.head.number
+      and every line in block.body { step_has(result, line.number, line.text) }
+  }
+
   var step = Step { action: new_action(block.head, title) }
-  for inner in blocks(block.body) {
+  all = blocks(block.body)
+  for at, inner in all {
+    invariant step.action.line == block.head.number
+    invariant every done in all[..at] {
+      step_has(step, done.head.number, done.head.text)
+        and every line in done.body { step_has(step, line.number, line.text) }
+    }
+
     inner.refuse_misalignment()
     line = inner.head
     if line.after("undo") is some(undo) {
@@ -184,8 +242,19 @@ fn parse_step(block: Block, title: Str, number: Int, ids: FactIds) -> Step {
 }
 
 fn parse_rollback_action(block: Block, title: Str, step_number: Int, ids: FactIds) -> Action {
+  claim if succeeds {
+    result.line == block.head.number
+      and every line in block.body { action_has(result, line.number) }
+  }
+
   var action = new_action(block.head, title)
-  for inner in blocks(block.body) {
+  all = blocks(block.body)
+  for at, inner in all {
+    invariant action.line == block.head.number
+    invariant every done in all[..at] {
+      action_has(action, done.head.number) and done.body.size == 0
+    }
+
     inner.refuse_misalignment()
     if not add_clause(edit action, inner.head, :rollback(step_number), ids) {
       fail inner.head.error("expected `needs` or `sets` in a rollback action")
@@ -208,6 +277,13 @@ fn parse_title(line: Line, title: Str) -> Text {
 
 // Adds a `needs` or a `sets` line to an action. Returns false if the line is neither.
 fn add_clause(edit action: Action, line: Line, source: Source, ids: FactIds) -> Bool {
+  claim action.line == old action.line
+  claim every number: Int {
+    if action_has(old action, number) { action_has(action, number) }
+  }
+
+  claim if succeeds and result { action_has(action, line.number) }
+
   if line.after("needs") is some(rest) {
     (name, values) = parse_equation(line, rest)
     action.needs.push(Need { fact: find_fact(line, name, ids), values, line: line.number })
@@ -227,6 +303,8 @@ fn parse_assignment(line: Line, text: Str, source: Source, ids: FactIds) -> Assi
 }
 
 fn parse_assignments(line: Line, text: Str, source: Source, ids: FactIds) -> List<Assignment> {
+  claim if succeeds { result.size > 0 and result[0].line == line.number }
+
   (name, values) = parse_equation(line, text)
   fact = find_fact(line, name, ids)
   values.map(value => Assignment { fact, value, line: line.number, source })
@@ -238,6 +316,8 @@ fn find_fact(line: Line, name: Str, ids: FactIds) -> FactId {
 
 // Reads `NAME = VALUE or VALUE …`, which has at least one value.
 fn parse_equation(line: Line, text: Str) -> (Text, List<Text>) {
+  claim if succeeds { result.1.size > 0 }
+
   malformed = line.error("expected `NAME = VALUE` or `NAME = VALUE or VALUE`, each a single word")
   (left, some(right)) = text.cut('=') else fail malformed
   [name] = left.words().list() else fail malformed
