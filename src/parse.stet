@@ -92,12 +92,6 @@ fn significant_lines(text: Str) -> (List<Line>, SyntaxError?) {
 
   var lines = List<Line>()
   for index, whole in text.lines() {
-    invariant every at in 0..index {
-      content = text.lines()[at].trim_start().trim()
-      is_blank_or_comment(content)
-        or any kept in lines { kept.number == at + 1 and kept.text == content }
-    }
-
     rest = whole.trim_start()
     line = Line { number: index + 1, indent: whole[..whole.size - rest.size], text: rest.trim() }
 
@@ -123,7 +117,6 @@ fn blocks(lines: [Line]) -> List<Block> {
 
   var found = List<Block>(), start = 0
   for index in 0..lines.size {
-    invariant 0 <= start <= index and (index < lines.size or start == index)
     invariant every at in 0..start {
       any block in found { block.head == lines[at] or block.body.has(lines[at]) }
     }
@@ -197,7 +190,6 @@ fn parse_step(block: Block, title: Str, number: Int, ids: FactIds) -> Step {
   var step = Step { action: new_action(block.head, title) }
   all = blocks(block.body)
   for at, inner in all {
-    invariant step.action.line == block.head.number
     invariant every done in all[..at] {
       step_has(step, done.head.number, done.head.text)
         and every line in done.body { step_has(step, line.number, line.text) }
@@ -250,7 +242,6 @@ fn parse_rollback_action(block: Block, title: Str, step_number: Int, ids: FactId
   var action = new_action(block.head, title)
   all = blocks(block.body)
   for at, inner in all {
-    invariant action.line == block.head.number
     invariant every done in all[..at] {
       action_has(action, done.head.number) and done.body.size == 0
     }

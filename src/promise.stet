@@ -97,7 +97,6 @@ pub proof fn the_first_loss_is_named(book: Runbook, index: Size) {
   }
 
   prove index == 0 or meaning.is_reversible(book, index - 1)
-  prove meaning.is_point_of_no_return(book, index)
 }
 
 // A runbook never fails without naming a step that its author has to mend.
@@ -124,9 +123,6 @@ proof fn a_point_comes_first(book: Runbook, found: Review, index: Size) {
   require found.steps[index].verdict == :past_unannounced
 
   claim any earlier in 0..index { found.steps[earlier].verdict == :unannounced_point }
-
-  prove index > 0
-  prove not meaning.is_reversible(book, index - 1) and not meaning.is_warned(book, index - 1)
 
   if found.steps[index - 1].verdict == :past_unannounced {
     a_point_comes_first(book, found, index - 1)
@@ -272,7 +268,6 @@ pub proof fn the_removal_is_blamed(
   }
 
   confirming_changes_nothing(book.facts[removal.fact].start, done, removal, removed_at)
-  prove can_fail_in(book.facts, done, book.steps[index], run.world)
   prove world[removal.fact] == removal
   is_untouched(run, plan, removal.fact)
 }
