@@ -355,3 +355,35 @@ test "a check that can't succeed is the origin of the value that it looked for" 
     }
   })
 }
+
+test "a character that can't be seen doesn't cause a false alarm" with scenarios {
+  unseen = each("\u{a0}", "\u{200b}", "\u{ad}")
+  with_tool(() => {
+    write_file(
+      "night",
+      """
+        protect service = up
+        fact image = present
+        step Stop
+          sets service = down
+          undo Boot
+            needs image = present{unseen}
+            sets service = up
+        """,
+    )
+
+    expect run_command("night") == CommandResult {
+      stdout: """
+        Step 1: Stop (line 3)
+          Reversible
+          If it fails: service = up or down (uncertain)
+            The rollback restores: service = up
+
+        If every step succeeds: service = down
+
+        PASSED. Reversible steps: 1 of 1.
+
+        """,
+    }
+  })
+}

@@ -75,6 +75,15 @@ test "tabs, CR LF and a byte-order mark make no difference" {
     == parse("protect a = x\nstep S\n  on failure U\n    sets a = y")
 }
 
+test "no-break spaces around `or` still part the values" {
+  expect parse("protect a = x\nfact b = good\u{a0}or\u{a0}corrupt\nstep S")
+    == parse("protect a = x\nfact b = good or corrupt\nstep S")
+}
+
+test "an accent means the same however it's encoded" {
+  expect parse("protect a = pre\u{302}t\nstep S") == parse("protect a = pr\u{ea}t\nstep S")
+}
+
 test "a runbook with nothing to check is refused" {
   expect refusal(each("", "protect a = x")) == "0: there are no steps"
   expect refusal("fact a = x\nstep S").starts_with("0: no fact is protected")
