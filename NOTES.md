@@ -27,4 +27,5 @@ None.
 - If the way back is lost, regained and lost again, each loss is marked as a point of no return.
 - The rollback after a step succeeds is only printed if it doesn't restore service.
 - With `--step`, the summary and the exit code are still those of the whole runbook.
+- Names and values are read as a person sees them. In an equation, any kind of space parts words, invisible characters are dropped, and an accent means the same however it's encoded. Letters of different alphabets still differ, even if they look alike. Indentation and keywords only take plain spaces and tabs.
 - Reading stops at the first mistake, which is the one on the earliest line. A runbook with no steps, a fact that isn't declared, a comment at the end of an equation, and any control character or direction mark other than a tab or a line ending are all mistakes.

@@ -1,6 +1,7 @@
 // Reads the runbook language, which README.md describes. A runbook is read in two passes: its lines
 // are nested by their indentation, and then each is given its meaning.
 
+import unicode
 import ./accounted { action_has, is_blank_or_comment, runbook_has, step_has }
 import ./runbook { Action, Assignment, Fact, FactId, Need, Runbook, Source, Step }
 
@@ -310,7 +311,8 @@ fn parse_equation(line: Line, text: Str) -> (Text, List<Text>) {
   claim if succeeds { result.1.size > 0 }
 
   malformed = line.error("expected `NAME = VALUE` or `NAME = VALUE or VALUE`, each a single word")
-  (left, some(right)) = text.cut('=') else fail malformed
+  seen = as_seen(text)
+  (left, some(right)) = seen.cut('=') else fail malformed
   [name] = left.words().list() else fail malformed
   words = right.words().list()
   if right.has('=') or words.size % 2 == 0 { fail malformed }
@@ -323,4 +325,17 @@ fn parse_equation(line: Line, text: Str) -> (Text, List<Text>) {
   }
 
   (name, values)
+}
+
+// Text as a person sees it. Names and values are compared byte by byte, so two that look the same
+// mustn't differ by a kind of space, an invisible character or the encoding of an accent.
+fn as_seen(text: Str) -> Text {
+  var seen = ""
+  for c in text.chars {
+    if not unicode.is_default_ignorable(c) {
+      seen.push_char(if c.is_space() { ' ' } else { c })
+    }
+  }
+
+  unicode.nfc(seen)
 }
