@@ -81,6 +81,6 @@ The rest is only tested, mostly on random runbooks of up to eight facts and six 
 - That a good runbook is accepted, and each line reaches the step or action that it's under, with the meaning that its author gave it. That a line with a wrong word, equation, place, indentation or character is refused, and that the earliest such line is named.
 - That the review lists no state, stop or culprit that can't happen, whether it says "is" or "may be", and which lines are blamed for a step's own unmet need. They're compared with a model that acts out every run of over a thousand runbooks. On the same runbooks, leaving out the checks that only confirm a certain value changes nothing in the report or in `--step`.
 - The text. Every word of the report and of `--step`, and the exit codes 0 and 1, are compared with what the model's runs call for. The messages for mistakes and the exit code 2 have examples.
-- That the checker ends and doesn't crash, which the proofs take for granted. Its time grows with the square of the number of steps, and 2,000 take a second or two.
+- That the checker ends and doesn't crash, which the proofs take for granted. Its time grows with the square of the number of steps, and 2,000 take a second or two. A very long report takes longer, and has to fit in memory: if each of 2,000 undos may get stuck, it's 750 MB, and takes about ten seconds and 3 GB.
 
 The checker only knows what the runbook says. It assumes that a rollback action succeeds if its needs are met, and that nothing else changes a fact meanwhile.

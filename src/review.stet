@@ -4,7 +4,7 @@ import ./meaning
 import ./rollback { Outcome, plan_after_failure, plan_after_success, roll_back }
 import ./runbook { Assignment, Fact, Runbook, Step }
 import ./runs { Run, can_reach, shows, tells_of_back_out, tells_of_failure }
-import ./state { Reading, State, UnmetNeed }
+import ./state { Reading, State, UnmetNeed, protected_ids }
 
 pub data Review {
   steps: List<StepReview>,
@@ -113,7 +113,7 @@ pub fn review(book: Runbook) -> Review {
     })
   }
 
-  Review { steps, finish: state.customer(book.facts) }
+  Review { steps, finish: state.customer(protected_ids(book.facts)) }
 }
 
 fn unmet_needs(facts: [Fact], done: [Step], state: State, step: Step) -> List<UnmetNeed> {

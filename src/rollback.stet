@@ -2,9 +2,9 @@
 // met, since the technician can't go on from there.
 
 import ./meaning { comes_back, failure_actions, is_restored, undo_actions }
-import ./runbook { Action, Fact, Need, Step }
+import ./runbook { Action, Fact, FactId, Need, Step }
 import ./runs { Run, lists_losses, names, tells_of }
-import ./state { Reading, State, UnmetNeed }
+import ./state { Reading, State, UnmetNeed, lists_protected, protected_ids }
 
 // The actions that back out of steps that have all succeeded: the latest step's come first.
 pub fn plan_after_success(done: [Step]) -> List<Action> {
@@ -41,9 +41,11 @@ spec fn Progress.covers(self, facts: [Fact], run: Run) -> Bool {
     }
 }
 
-pub fn Progress.perform(edit self, action: Action, facts: [Fact]) {
-  claim every run: Run {
-    if (old self).covers(facts, run) { @covers(facts, run.perform(action)) }
+pub fn Progress.perform(edit self, action: Action, protected: [FactId]) {
+  claim every facts: List<Fact>, run: Run {
+    if lists_protected(protected, facts) and (old self).covers(facts, run) {
+      @covers(facts, run.perform(action))
+    }
   }
 
   claim @stops.size >= old @stops.size
@@ -66,22 +68,24 @@ pub fn Progress.perform(edit self, action: Action, facts: [Fact]) {
       }
     }
 
-    invariant every run: Run {
-      if (old self).covers(facts, run) {
+    invariant every facts: List<Fact>, run: Run {
+      if lists_protected(protected, facts) and (old self).covers(facts, run) {
         @covers(facts, run.meet_all(action.needs[..at], action.title))
       }
     }
 
-    @meet(need, action.title, facts)
+    @meet(need, action.title, protected)
   }
 
   if edit @state is some(state) { state.set(action.sets) }
 }
 
 // Parts the runs that meet a need from those that get stuck on it.
-fn Progress.meet(edit self, need: Need, action_title: Str, facts: [Fact]) {
-  claim every run: Run {
-    if (old self).covers(facts, run) { @covers(facts, run.meet(need, action_title)) }
+fn Progress.meet(edit self, need: Need, action_title: Str, protected: [FactId]) {
+  claim every facts: List<Fact>, run: Run {
+    if lists_protected(protected, facts) and (old self).covers(facts, run) {
+      @covers(facts, run.meet(need, action_title))
+    }
   }
 
   claim @stops.size >= old @stops.size
@@ -96,10 +100,14 @@ fn Progress.meet(edit self, need: Need, action_title: Str, facts: [Fact]) {
 
   edit state = @state else return
   unmet = state.unmet(need) else return
-  var stuck = copy state
-  stuck.facts[need.fact] = unmet.culprits
+
+  // The stuck runs differ in just this fact, and copying every fact at each stop would be slow.
+  possible = replace(edit state.facts[need.fact], unmet.culprits)
+  customer = state.customer(protected)
+  state.facts[need.fact] = possible
+
   if unmet.is_certain { @state = none } else { state.assume(need) }
-  @stops.push(Stop { action_title, unmet, customer: stuck.customer(facts) })
+  @stops.push(Stop { action_title, unmet, customer })
 }
 
 pub data Outcome {
@@ -128,6 +136,7 @@ pub fn roll_back(facts: [Fact], from: State, plan: [Action]) -> Outcome {
     if from.includes(run.world) { tells_of(result, facts, run.world, plan) }
   }
 
+  protected = protected_ids(facts)
   var progress = Progress { state: from }
   for at, action in plan {
     invariant if progress.stops.is_empty() {
@@ -144,12 +153,12 @@ pub fn roll_back(facts: [Fact], from: State, plan: [Action]) -> Outcome {
       }
     }
 
-    progress.perform(action, facts)
+    progress.perform(action, protected)
   }
 
   Outcome {
-    before: from.customer(facts),
-    after: progress.state.map(state => state.customer(facts)),
+    before: from.customer(protected),
+    after: progress.state.map(state => state.customer(protected)),
     unrestored: progress.state.map(state => unrestored(facts, state)) else [],
     stops: progress.stops,
   }

@@ -177,25 +177,31 @@ pub data Reading { fact: FactId, values: List<Text> }
 
 pub fn Reading.is_uncertain(self) -> Bool { @values.size > 1 }
 
-// The customer's state is that of the protected facts.
-pub fn State.customer(self, facts: [Fact]) -> List<Reading> {
-  claim every run: Run {
-    if @includes(run.world) and run.world.size == facts.size { shows(result, facts, run.world) }
+pub spec fn lists_protected(ids: [FactId], facts: [Fact]) -> Bool {
+  every id in 0..facts.size {
+    if facts[id].is_protected { ids.has(id) }
   }
+}
 
-  var readings = List<Reading>()
+pub fn protected_ids(facts: [Fact]) -> List<FactId> {
+  claim lists_protected(result, facts)
+
+  var ids = List<FactId>()
   for id, fact in facts {
-    invariant every earlier in 0..id {
-      if facts[earlier].is_protected {
-        earlier < @facts.size and any reading in readings {
-          reading.fact == earlier
-            and every held in @facts[earlier] { reading.values.has(held.value) }
-        }
-      }
-    }
-
-    if fact.is_protected { readings.push(Reading { fact: id, values: @values(id) }) }
+    if fact.is_protected { ids.push(id) }
   }
 
-  readings
+  ids
+}
+
+// The customer's state is that of the protected facts. It's wanted wherever a rollback may get
+// stuck, so the caller finds them once.
+pub fn State.customer(self, protected: [FactId]) -> List<Reading> {
+  claim every facts: List<Fact>, run: Run {
+    if lists_protected(protected, facts) and @includes(run.world) and run.world.size == facts.size {
+      shows(result, facts, run.world)
+    }
+  }
+
+  protected.map(fact => Reading { fact, values: @values(fact) })
 }

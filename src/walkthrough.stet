@@ -2,7 +2,7 @@
 
 import ./rollback { Progress, plan_after_failure }
 import ./runbook { Fact, Runbook }
-import ./state { Reading, State }
+import ./state { Reading, State, protected_ids }
 import ./wording
 
 pub fn walkthrough(book: Runbook, index: Size) -> Text {
@@ -13,6 +13,7 @@ pub fn walkthrough(book: Runbook, index: Size) -> Text {
   var before = State.at_start(book.facts)
   for earlier in done { before.complete(earlier) }
 
+  protected = protected_ids(book.facts)
   var progress = Progress { state: before.after_failure(step) }
   var out = "Step {index + 1} fails: {step.action.title} (line {step.action.line})\n"
   out.add(knowledge(book.facts, progress))
@@ -27,7 +28,7 @@ pub fn walkthrough(book: Runbook, index: Size) -> Text {
     }
 
     earlier_stops = progress.stops.size
-    progress.perform(action, book.facts)
+    progress.perform(action, protected)
     for stop in progress.stops[earlier_stops..] {
       label = if stop.unmet.is_certain { "STUCK" } else { "MAY GET STUCK" }
       out.add("  {label}: {wording.unmet_need(book.facts, stop.unmet)}\n")
