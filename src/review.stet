@@ -89,8 +89,10 @@ pub fn review(book: Runbook) -> Review {
         and earlier.is_acceptable() == meaning.is_acceptable(book, at)
     }
 
-    // Each step so far has the right kind of verdict, and outcomes that leave no run out.
+    // Each step so far has the right kind of verdict.
     invariant every at, earlier in steps { is_true_of(earlier.verdict, book, at) }
+
+    // Each step so far has outcomes that leave no run out.
     invariant every at, earlier in steps { earlier.tells_of_every_run(book, at) }
 
     // The step before says whether there's a way back as this one begins.
