@@ -1,7 +1,11 @@
 # Notes
 
 ## Open questions about the spec
-None.
+REVIEWS.md has eight, each with an example and an alternative. These four can let a runbook pass that hurts someone:
+- Should a title that reads as a clause, as in `undo needs image = present`, be refused? Today it's only a title.
+- Should a runbook need a last line, so that one which was cut short is refused? Today it's checked as far as it goes.
+- Should a runbook fail if its success leaves service down? Today only the way back is judged.
+- Should a rollback action be able to fail? Today it succeeds if its needs are met.
 
 ## Rules that must always hold
 1. If a step is marked reversible, I can get back from it: whatever part of it was done, every rollback action has what it needs, and every protected fact ends as it started.
@@ -28,4 +32,5 @@ None.
 - The rollback after a step succeeds is only printed if it doesn't restore service.
 - With `--step`, the summary and the exit code are still those of the whole runbook.
 - Names and values are read as a person sees them. In an equation, any kind of space parts words, invisible characters are dropped, and an accent means the same however it's encoded. Letters of different alphabets still differ, even if they look alike. Indentation and keywords only take plain spaces and tabs.
+- In an equation, a `#` that touches a word is part of that word, and a value may be repeated.
 - Reading stops at the first mistake, which is the one on the earliest line. A runbook with no steps, a fact that isn't declared, a comment at the end of an equation, and any control character or direction mark other than a tab or a line ending are all mistakes.

@@ -4,7 +4,7 @@
 
 Tried on the built program: the edges of each rule, odd characters and line endings, text that looks like the language, a runbook given twice or cut short at every byte, the report piped back in, links and pipes, a closed or full output, 4,000 damaged copies of the examples, and long runbooks of five shapes. The tests also ran for three minutes on new inputs. Nothing crashed, and no runbook passed that the definitions in README.md would fail.
 
-### Bugs
+### Bugs, both since fixed
 
 1. **A character that can't be seen causes a false alarm.** End the `needs` line here with a no-break space (U+00A0), as text pasted from a wiki often does.
 
