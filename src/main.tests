@@ -387,3 +387,107 @@ test "a character that can't be seen doesn't cause a false alarm" with scenarios
     }
   })
 }
+
+test "a need in an undo's title is refused" with scenarios {
+  with_tool(() => {
+    write_file(
+      "night",
+      """
+        protect service = up
+        fact image = present
+        step Stop the service
+          sets service = down
+          undo needs image = present
+            sets service = up
+        step Free space
+          sets image = deleted
+        """,
+    )
+
+    expect run_command("night") == CommandResult {
+      exit_code: 2,
+      stderr: "night:5: the title has a `needs` clause, which belongs on a line of its own\n",
+    }
+  })
+}
+
+test "a clause inside a title is refused before a later mistake" with scenarios {
+  with_tool(() => {
+    write_file(
+      "night",
+      """
+        protect service = up
+        fact image = present
+        step Flash the card
+          atomic
+          on failure Reseat it (leaves service=down)
+          sets nothing = here
+        """,
+    )
+
+    expect run_command("night") == CommandResult {
+      exit_code: 2,
+      stderr: "night:5: the title has a `leaves` clause, which belongs on a line of its own\n",
+    }
+  })
+}
+
+test "a clause in a step's title is refused, even with an undeclared fact" with scenarios {
+  with_tool(() => {
+    write_file(
+      "night",
+      """
+        protect service = up
+        fact image = present
+        step Look round
+        step Free space sets\u{a0}imgae = deleted
+        """,
+    )
+
+    expect run_command("night") == CommandResult {
+      exit_code: 2,
+      stderr: "night:4: the title has a `sets` clause, which belongs on a line of its own\n",
+    }
+  })
+}
+
+test "a title that only resembles a clause is printed as it was written" with scenarios {
+  with_tool(() => {
+    write_file(
+      "night",
+      """
+        runbook The job that sets mtu = 9000
+        protect service = up
+        fact image = present
+        step Set mtu = 9000
+          sets service = down
+          leaves service = down
+          on failure Call whoever needs to know that mtu = 9000
+          undo The script resets mtu = 1500
+            sets service = up
+        step Sets image = deleted
+        """,
+    )
+
+    expect run_command("night") == CommandResult {
+      stdout: """
+        The job that sets mtu = 9000
+
+        Step 1: Set mtu = 9000 (line 4)
+          Reversible
+          If it fails: service = up or down (uncertain)
+            The rollback restores: service = up
+
+        Step 2: Sets image = deleted (line 10)
+          Reversible
+          If it fails: service = down
+            The rollback restores: service = up
+
+        If every step succeeds: service = down
+
+        PASSED. Reversible steps: 2 of 2.
+
+        """,
+    }
+  })
+}
