@@ -26,7 +26,7 @@ pub fn draw(seed: u64) -> Draft {
 // Some of these differ only in case, begin with each other, or look like the language's own words.
 const fact_names: List<Text> = ["link", "Link", "link2", "disk", "step", "sets", "café", "a.b/c"]
 const value_names: List<Text> = ["ok", "OK", "ok-déjà"]
-const titles: List<Text> = ["Swap the card", "atomic", "sets link = ok", "Ticket #", "Réglage"]
+const titles: List<Text> = ["Swap the card", "atomic", "Sets link = ok", "Ticket #", "Réglage"]
 const fillers: List<Text> = ["", "#", "# A note.", "#step Old", "# sets link = OK", "# atomic"]
 
 // The model acts out every combination of the uncertain facts' values.

@@ -23,7 +23,7 @@ const spaces: List<Char> = allowed_chars("White_Space")
 const invisibles: List<Char> = allowed_chars("Default_Ignorable_Code_Point")
 
 // Swaps its spaces for others, slips invisible characters in, and may take its accents apart.
-fn retyped(equation: Str, edit rng: random.Rng) -> Text {
+pub fn retyped(equation: Str, edit rng: random.Rng) -> Text {
   spelled: Text = if rng.chance(0.5) { unicode.nfd(equation) } else { equation }
   var out = ""
   for c in " {spelled} ".chars {

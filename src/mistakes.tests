@@ -104,7 +104,7 @@ fn spoiled(draft: Draft, index: Int) -> List<DraftLine> {
   texts + bad_indents(draft.lines[..index]).map(indent => DraftLine { ..line, indent })
 }
 
-fn refused_line(draft: Draft) -> Int? {
+pub fn refused_line(draft: Draft) -> Int? {
   _ = parse(draft.text()) catch e { return e.line }
   none
 }
