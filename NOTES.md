@@ -1,8 +1,7 @@
 # Notes
 
 ## Open questions about the spec
-REVIEWS.md has eight, each with an example and an alternative. These four can let a runbook pass that hurts someone:
-- Should a title that reads as a clause, as in `undo needs image = present`, be refused? Today it's only a title.
+REVIEWS.md has eight, each with an example and an alternative. These three can let a runbook pass that hurts someone:
 - Should a runbook need a last line, so that one which was cut short is refused? Today it's checked as far as it goes.
 - Should a runbook fail if its success leaves service down? Today only the way back is judged.
 - Should a rollback action be able to fail? Today it succeeds if its needs are met.
@@ -15,6 +14,7 @@ REVIEWS.md has eight, each with an example and an alternative. These four can le
 5. When a rollback depends on something that is gone, I'm told which action needs it and which line removed it, however often it was confirmed since.
 6. Confirming something that was already certain never changes which line is blamed.
 7. A line that the checker doesn't understand is refused, and never skipped.
+8. A clause that I wrote in a title is refused, and never silently ignored.
 
 ## Other rules that a user would notice
 - A failed atomic step has made none of its changes. It's still only reversible if it can also be backed out after it has succeeded.
@@ -32,5 +32,6 @@ REVIEWS.md has eight, each with an example and an alternative. These four can le
 - The rollback after a step succeeds is only printed if it doesn't restore service.
 - With `--step`, the summary and the exit code are still those of the whole runbook.
 - Names and values are read as a person sees them. In an equation, any kind of space parts words, invisible characters are dropped, and an accent means the same however it's encoded. Letters of different alphabets still differ, even if they look alike. Indentation and keywords only take plain spaces and tabs.
+- Before a clause's keyword in a title, a letter or a decimal digit of any alphabet counts as one. Anything else, such as `_`, `-` or an accent that Unicode can't join to its letter, doesn't, so that title is refused.
 - In an equation, a `#` that touches a word is part of that word, and a value may be repeated.
 - Reading stops at the first mistake, which is the one on the earliest line. A runbook with no steps, a fact that isn't declared, a comment at the end of an equation, and any control character or direction mark other than a tab or a line ending are all mistakes.

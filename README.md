@@ -37,7 +37,7 @@ To mend it, give step 2 an undo that puts the image back, or add the line `point
 
 ## The language
 
-A line belongs to the one that it's indented under. A line that begins with `#` is a comment. Names and values are single words of your choice, and case matters. A title is the whole rest of its line, so a `needs` or a `sets` only counts on a line of its own.
+A line belongs to the one that it's indented under. A line that begins with `#` is a comment. Names and values are single words of your choice, and case matters.
 
 | At the top, before the steps | Meaning |
 |-|-|
@@ -55,6 +55,8 @@ A line belongs to the one that it's indented under. A line that begins with `#` 
 | `undo TITLE` | A rollback action, with its own `needs` and `sets` under it. There may be several, which run as written. |
 | `on failure TITLE` | The same, but it only runs if this step fails. |
 | `point of no return` | Announces that from this step on, there may be no way back. |
+
+**Titles.** A title is the whole rest of its line, and a clause belongs on a line of its own. So the title of a `step`, an `undo` or an `on failure` is refused if it has a clause anywhere in it, as in `undo needs image = present`. Here a clause is `needs`, `sets`, `checks` or `leaves`, in lower case and with no letter or digit just before it, then spacing, then any one word, and then `=`, with or without spacing before it. Odd spaces and invisible characters count as they do in an equation. Other wording in a title is never checked: `undo Boot if the image is present` needs nothing, and `step Sets image = deleted` sets nothing. A `runbook` title may say anything.
 
 **The rollback.** When a step fails, the technician runs its `on failure` actions, then its `undo` actions unless it's atomic, and then each earlier step's `undo` actions, latest step first. They're stuck at the first need that isn't met.
 
@@ -81,6 +83,7 @@ One thing is proved of reading the file:
 The rest is only tested, mostly on random runbooks of up to eight facts and six steps, with their lines in any order and layout (src/drafts.tests):
 
 - That a good runbook is accepted, and each line reaches the step or action that it's under, with the meaning that its author gave it, whatever odd spaces or invisible characters its equation has. That a line with a wrong word, equation, place, indentation or character is refused, and that the earliest such line is named.
+- That a title is refused exactly when it has a clause, however that's typed (src/titles.tests).
 - That the review lists nothing that can't happen, says "is" or "may be" rightly, and blames the right lines for a step's own unmet need. These are compared with a model that acts out every run of over a thousand runbooks. On the same runbooks, leaving out the checks that only confirm a certain value changes nothing in the report or in `--step`.
 - The text. Every word of the report and of `--step`, and the exit codes 0 and 1, are compared with what the model's runs call for. The messages for mistakes and the exit code 2 have examples.
 - That the checker ends and doesn't crash, which the proofs take for granted. Its time grows with the square of the number of steps, and 2,000 take a second or two. A very long report takes longer, and has to fit in memory: if each of 2,000 undos may get stuck, it's 750 MB, and takes about ten seconds and 3 GB.

@@ -259,7 +259,27 @@ fn parse_rollback_action(block: Block, title: Str, step_number: Int, ids: FactId
 }
 
 fn new_action(line: Line, title: Str) -> Action {
+  if clause_in(title) is some(keyword) {
+    fail line.error("the title has a `{keyword}` clause, which belongs on a line of its own")
+  }
+
   Action { title: parse_title(line, title), line: line.number }
+}
+
+const clause_keywords: List<Text> = ["needs", "sets", "checks", "leaves"]
+
+// The keyword of the first clause in a title, which is a keyword and one word before an `=`.
+fn clause_in(title: Str) -> Text? {
+  seen = as_seen(title)
+  (head, some(_)) = seen.cut_last('=') else return none
+  for left in head.split('=') {
+    [.., word, _] = left.words().list() else continue
+    (_, keyword) =
+      unicode.split_suffix_where(word, c => unicode.is_letter(c) or unicode.is_digit(c))
+    if clause_keywords.has(keyword) { return keyword }
+  }
+
+  none
 }
 
 fn parse_title(line: Line, title: Str) -> Text {
