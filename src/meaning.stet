@@ -34,17 +34,28 @@ pub spec fn comes_back(facts: [Fact], plan: [Action], fact: Int, value: Text) ->
     and comes_back(facts, plan[1..], fact, value_after(action.sets, fact, value))
 }
 
-// The last change to this fact by steps that have all succeeded. A check that has passed leaves
-// its fact with the value that it looked for.
-pub spec fn last_change_by(done: [Step], fact: Int) -> Assignment? {
-  last = done.last() else return none
-  last_change(last.action.sets, fact)
-    else last_change(last.checks, fact)
-    else last_change_by(done[..done.size - 1], fact)
+// The first of the checks that looks for a value which this fact may have.
+pub spec fn passing_check(held: [Assignment], checks: [Assignment], fact: Int) -> Assignment? {
+  claim if result is some(check) {
+    check.fact == fact and checks.has(check) and any line in held { line.value == check.value }
+  }
+
+  last = checks.last() else return none
+  if passing_check(held, checks[..checks.size - 1], fact) is some(earlier) { return earlier }
+  if last.fact == fact and any line in held { line.value == last.value } { last } else { none }
 }
 
-pub spec fn value_after_steps(done: [Step], fact: Int, start: Text) -> Text {
-  if last_change_by(done, fact) is some(change) { change.value } else { start }
+// The line that has made this fact certain once these steps have gone ahead: its last change, or
+// else the check that found out which of its starting values it has. No other check says anything.
+pub spec fn settled_by(start: [Assignment], done: [Step], fact: Int) -> Assignment? {
+  last = done.last() else return none
+  last_change(last.action.sets, fact)
+    else settled_by(start, done[..done.size - 1], fact)
+    else passing_check(start, last.checks, fact)
+}
+
+pub spec fn value_after_steps(start: [Assignment], done: [Step], fact: Int, value: Text) -> Text {
+  if settled_by(start, done, fact) is some(line) { line.value } else { value }
 }
 
 // The changes of which a failure may have made any.
@@ -66,7 +77,7 @@ pub spec fn failure_actions(done: [Step], failed: Step) -> [Action] {
 pub spec fn works_after(facts: [Fact], done: [Step], plan: [Action]) -> Bool {
   every fact in 0..facts.size {
     every start in facts[fact].start {
-      comes_back(facts, plan, fact, value_after_steps(done, fact, start.value))
+      comes_back(facts, plan, fact, value_after_steps(facts[fact].start, done, fact, start.value))
     }
   }
 }
@@ -100,18 +111,19 @@ pub spec fn is_warned(book: Runbook, index: Int) -> Bool {
   any earlier in 0..book.steps.size { earlier <= index and book.steps[earlier].is_announced }
 }
 
+pub spec fn can_pass(facts: [Fact], done: [Step], check: Assignment) -> Bool {
+  check.fact < facts.size and any start in facts[check.fact].start {
+    value_after_steps(facts[check.fact].start, done, check.fact, start.value) == check.value
+  }
+}
+
 // Whether a step's own needs are met in every run, and each of its checks can pass in some run.
 pub spec fn can_begin(facts: [Fact], done: [Step], step: Step) -> Bool {
   (every need in step.action.needs {
     need.fact < facts.size and every start in facts[need.fact].start {
-      need.values.has(value_after_steps(done, need.fact, start.value))
+      need.values.has(value_after_steps(facts[need.fact].start, done, need.fact, start.value))
     }
-  })
-    and (every check in step.checks {
-      check.fact < facts.size and any start in facts[check.fact].start {
-        value_after_steps(done, check.fact, start.value) == check.value
-      }
-    })
+  }) and (every check in step.checks { can_pass(facts, done, check) })
 }
 
 pub spec fn is_acceptable(book: Runbook, index: Int) -> Bool {

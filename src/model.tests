@@ -112,6 +112,7 @@ pub data Night {
   finish: List<World> = [],
   // The checks that only looked at what was already certain.
   confirmations: List<Assignment> = [],
+  impossible_checks: List<Assignment> = [],
 }
 
 pub fn Night.passes(self) -> Bool {
@@ -133,17 +134,17 @@ pub fn Night.new(book: Runbook) -> Night {
     handler = step.cleanups + if step.is_atomic { way_back } else { step.undos + way_back }
     failure = Rollback(after_failure(worlds, step), handler)
 
-    // Only the worlds that pass a check go on. If none does, the step is followed as if all did.
-    // If they all do, the check has only looked, and each value keeps the line that gave it.
+    // Only the worlds that pass a check go on. If none does, they all go on as they were. If they
+    // all do, the check has only looked, and each value keeps the line that gave it.
     for check in step.checks {
       passing = worlds.filter(world => meets(world, looked_for(check)))
       if passing.size == worlds.size {
         night.confirmations.push(check)
-        continue
+      } else if passing.is_empty() {
+        night.impossible_checks.push(check)
+      } else {
+        worlds = passing.map(world => changed(world, [check]))
       }
-
-      if not passing.is_empty() { worlds = passing }
-      worlds = worlds.map(world => changed(world, [check]))
     }
 
     worlds = worlds.map(world => changed(world, step.action.sets))
@@ -208,6 +209,17 @@ fn expect_no_difference(draft: Draft, confirmations: [Assignment]) {
   expect printed(draft) == printed(without)
 }
 
+// A check that can't succeed is an unmet need, and makes no other difference to what's found.
+fn expect_only_unmet(draft: Draft, impossible_checks: [Assignment]) {
+  var without = draft, found = review(parse(draft.text()))
+  for check in impossible_checks {
+    without.lines[check.line - 1].text = ""
+    for edit step in found.steps { step.unmet.retain(unmet => unmet.need.line != check.line) }
+  }
+
+  expect found == review(parse(without.text()))
+}
+
 // Returns how many steps are reversible, and whether the runbook passes.
 fn expect_agreement(seed: u64) -> (Int, Bool) {
   draft = drafts.draw(seed)
@@ -227,6 +239,7 @@ fn expect_agreement(seed: u64) -> (Int, Bool) {
   expect_customer(facts, found.finish, night.finish)
   expect found.passes() == night.passes()
   expect_no_difference(draft, night.confirmations)
+  expect_only_unmet(draft, night.impossible_checks)
   (night.stages.count(stage => stage.is_reversible), night.passes())
 }
 

@@ -20,14 +20,66 @@ spec fn changed(world: [Text], changes: [Assignment]) -> [Text] {
   before[..last.fact] + [last.value] + before[last.fact + 1..]
 }
 
+// A check only looks, so it takes a `sets` line to change what a fact really is.
+spec fn real_value(done: [Step], fact: Int, start: Text) -> Text {
+  last = done.last() else return start
+  meaning.value_after(last.action.sets, fact, real_value(done[..done.size - 1], fact, start))
+}
+
 spec fn after_steps(start: [Text], done: [Step]) -> [Text] {
   claim result.size == start.size
-  claim every fact in 0..start.size {
-    result[fact] == meaning.value_after_steps(done, fact, start[fact])
-  }
+  claim every fact in 0..start.size { result[fact] == real_value(done, fact, start[fact]) }
 
   last = done.last() else return start
-  changed(changed(after_steps(start, done[..done.size - 1]), last.checks), last.action.sets)
+  changed(after_steps(start, done[..done.size - 1]), last.action.sets)
+}
+
+// Whether a night that begins in this world gets through these steps. Each check has to find what
+// it looks for, unless it can't on any night, when the technician is taken to go ahead regardless.
+spec fn gets_through(facts: [Fact], start: [Text], done: [Step]) -> Bool {
+  last = done.last() else return true
+  earlier = done[..done.size - 1]
+  gets_through(facts, start, earlier) and every check in last.checks {
+    if check.fact < start.size and meaning.can_pass(facts, earlier, check) {
+      real_value(earlier, check.fact, start[check.fact]) == check.value
+    }
+  }
+}
+
+// On such a night, each fact really has the value that the verdicts go by.
+proof fn checks_only_look(facts: [Fact], start: [Text], done: [Step]) {
+  require is_possible_start(facts, start)
+  claim if gets_through(facts, start, done) {
+    every fact in 0..facts.size {
+      real_value(done, fact, start[fact])
+        == meaning.value_after_steps(facts[fact].start, done, fact, start[fact])
+    }
+  }
+
+  if done.size > 0 { checks_only_look(facts, start, done[..done.size - 1]) }
+}
+
+// Nor do they go by a value that the fact can't really have, whatever the checks looked for.
+pub proof fn no_value_is_made_up(start: [Assignment], done: [Step], fact: Int, value: Text) {
+  require any line in start { line.value == value }
+  claim any line in start {
+    meaning.value_after_steps(start, done, fact, value) == real_value(done, fact, line.value)
+  }
+
+  if done.size > 0 {
+    no_value_is_made_up(start, done[..done.size - 1], fact, value)
+    is_unchanged_until_settled(start, done[..done.size - 1], fact)
+  }
+}
+
+proof fn is_unchanged_until_settled(start: [Assignment], done: [Step], fact: Int) {
+  claim if meaning.settled_by(start, done, fact) is none {
+    every line in start { real_value(done, fact, line.value) == line.value }
+  }
+
+  if done.size > 0 {
+    is_unchanged_until_settled(start, done[..done.size - 1], fact)
+  }
 }
 
 // The technician runs each action in turn, never gets stuck, and ends with every protected fact as
@@ -64,7 +116,9 @@ spec fn has_way_back(book: Runbook, start: [Text], index: Int, made: [Assignment
   failed = changed(after_steps(start, done), made)
   succeeded = after_steps(start, book.steps[..index + 1])
   gets_back(book.facts, start, failed, meaning.failure_actions(done, step))
-    and gets_back(book.facts, start, succeeded, meaning.undo_actions(book.steps[..index + 1]))
+    and if gets_through(book.facts, start, book.steps[..index + 1]) {
+      gets_back(book.facts, start, succeeded, meaning.undo_actions(book.steps[..index + 1]))
+    }
 }
 
 // A technician trusts a step that is marked reversible, and any step of a runbook that has passed
@@ -72,6 +126,7 @@ spec fn has_way_back(book: Runbook, start: [Text], index: Int, made: [Assignment
 pub proof fn nobody_is_stranded(book: Runbook, start: [Text], index: Size, made: [Assignment]) {
   require index < book.steps.size
   require is_possible_start(book.facts, start) and is_part_of(made, book.steps[index])
+  require gets_through(book.facts, start, book.steps[..index])
 
   spec is_marked = review(book).steps[index].verdict == :reversible
   spec is_unwarned = every earlier in 0..index + 1 { not book.steps[earlier].is_announced }
@@ -83,6 +138,7 @@ pub proof fn nobody_is_stranded(book: Runbook, start: [Text], index: Size, made:
   // Either way the step is reversible, which covers each fact by itself.
   prove meaning.is_reversible(book, index)
   back_from_failure(book.facts, start, book.steps[..index], book.steps[index], made)
+  checks_only_look(book.facts, start, book.steps[..index + 1])
 }
 
 // The first step that isn't reversible is always named as a point of no return, and is only called
@@ -137,11 +193,12 @@ proof fn back_from_failure(
   made: [Assignment],
 ) {
   require is_possible_start(facts, start) and is_part_of(made, step)
-  require meaning.survives_failure(facts, done, step)
+  require gets_through(facts, start, done) and meaning.survives_failure(facts, done, step)
 
   spec world = changed(after_steps(start, done), made)
   claim gets_back(facts, start, world, meaning.failure_actions(done, step))
 
+  checks_only_look(facts, start, done)
   fact_by_fact(facts, start, world, meaning.failure_actions(done, step))
 }
 
@@ -174,7 +231,7 @@ spec fn line_of(
 ) -> Assignment {
   require 0 <= fact < facts.size
 
-  value = meaning.value_after_steps(done, fact, start.get(fact) else "")
+  value = real_value(done, fact, start.get(fact) else "")
   meaning.last_change(made, fact)
     else origins(facts[fact].start, done, fact).first_where(line => line.value == value)
     else facts[fact].start[0]
@@ -185,6 +242,7 @@ spec fn line_of(
 pub proof fn nothing_is_left_out(book: Runbook, start: [Text], index: Size, made: [Assignment]) {
   require index < book.steps.size
   require is_possible_start(book.facts, start) and is_part_of(made, book.steps[index])
+  require gets_through(book.facts, start, book.steps[..index])
 
   spec done = book.steps[..index]
   spec world = with_lines(book.facts, start, done, made)
@@ -194,49 +252,49 @@ pub proof fn nothing_is_left_out(book: Runbook, start: [Text], index: Size, made
     tells_of(found.steps[index].failure, book.facts, world, plan)
   }
 
+  checks_only_look(book.facts, start, done)
   prove every fact in 0..book.facts.size {
     any line in origins(book.facts[fact].start, done, fact) {
-      line.value == meaning.value_after_steps(done, fact, start[fact])
+      line.value == real_value(done, fact, start[fact])
     }
   } by {
-    each_value_has_an_origin(book.facts[fact].start, done, fact, start[fact])
+    each_value_has_an_origin(book.facts[fact].start, done, fact)
   }
 
   spec run = Run { world, stuck: none }
   prove can_fail_in(book.facts, done, book.steps[index], run.world)
 }
 
-proof fn each_value_has_an_origin(start: [Assignment], done: [Step], fact: Int, value: Text) {
-  require any line in start { line.value == value }
-  claim any line in origins(start, done, fact) {
-    line.value == meaning.value_after_steps(done, fact, value)
+proof fn each_value_has_an_origin(start: [Assignment], done: [Step], fact: Int) {
+  spec after = origins(start, done, fact)
+  claim if meaning.settled_by(start, done, fact) is some(settled) {
+    after.size > 0 and every line in after { line.value == settled.value }
+  } else {
+    after == start
   }
 
   if done.last() is some(last) {
-    each_value_has_an_origin(start, done[..done.size - 1], fact, value)
+    each_value_has_an_origin(start, done[..done.size - 1], fact)
     checks_settle(origins(start, done[..done.size - 1], fact), last.checks, fact)
   }
 }
 
 proof fn checks_settle(held: [Assignment], checks: [Assignment], fact: Int) {
-  require held.size > 0
-
   spec after = origins_after_checks(held, checks, fact)
-  claim if meaning.last_change(checks, fact) is some(check) {
+  claim if meaning.passing_check(held, checks, fact) is some(check) {
     after.size > 0 and every line in after { line.value == check.value }
   } else {
     after == held
   }
 }
 
-// Whether the step leaves the fact as `change` set it, though it may confirm that.
+// Whether the step leaves the fact as `change` set it. It may check the fact for any value.
 spec fn leaves_alone(step: Step, change: Assignment) -> Bool {
-  (every other in step.action.sets { other.fact != change.fact })
-    and every check in step.checks { check.fact != change.fact or check.value == change.value }
+  every other in step.action.sets { other.fact != change.fact }
 }
 
 // A technician who gets stuck on something that's gone is told which action needs it and which
-// line removed it, however often that was confirmed since.
+// line removed it, whatever was checked since.
 pub proof fn the_removal_is_blamed(
   book: Runbook,
   removal: Assignment,
@@ -267,29 +325,23 @@ pub proof fn the_removal_is_blamed(
     }
   }
 
-  confirming_changes_nothing(book.facts[removal.fact].start, done, removal, removed_at)
+  checking_changes_nothing(book.facts[removal.fact].start, done, removal, removed_at)
   prove world[removal.fact] == removal
   is_untouched(run, plan, removal.fact)
 }
 
-proof fn confirming_changes_nothing(
-  start: [Assignment],
-  done: [Step],
-  change: Assignment,
-  at: Size,
-) {
+proof fn checking_changes_nothing(start: [Assignment], done: [Step], change: Assignment, at: Size) {
   require at < done.size and meaning.last_change(done[at].action.sets, change.fact) == change
   require every later in at + 1..done.size { leaves_alone(done[later], change) }
   claim origins(start, done, change.fact) == [change]
 
   if at < done.size - 1 {
-    confirming_changes_nothing(start, done[..done.size - 1], change, at)
-    only_confirms(change, done[done.size - 1].checks)
+    checking_changes_nothing(start, done[..done.size - 1], change, at)
+    stays_certain(change, done[done.size - 1].checks)
   }
 }
 
-proof fn only_confirms(change: Assignment, checks: [Assignment]) {
-  require every check in checks { check.fact != change.fact or check.value == change.value }
+proof fn stays_certain(change: Assignment, checks: [Assignment]) {
   claim origins_after_checks([change], checks, change.fact) == [change]
 }
 

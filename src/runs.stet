@@ -44,7 +44,8 @@ pub spec fn Run.follow(self, plan: [Action]) -> Run {
   @follow(plan[..plan.size - 1]).perform(last)
 }
 
-// A check only becomes a fact's origin if the fact wasn't certain to have that value.
+// A check only becomes a fact's origin if the fact may have had that value, and may have had
+// another.
 pub spec fn origins_after_checks(
   held: [Assignment],
   checks: [Assignment],
@@ -52,11 +53,9 @@ pub spec fn origins_after_checks(
 ) -> [Assignment] {
   last = checks.last() else return held
   before = origins_after_checks(held, checks[..checks.size - 1], fact)
-  if last.fact == fact and any line in before { line.value != last.value } {
-    [last]
-  } else {
-    before
-  }
+  can_pass = any line in before { line.value == last.value }
+  can_fail = any line in before { line.value != last.value }
+  if last.fact == fact and can_pass and can_fail { [last] } else { before }
 }
 
 // The lines that may have given a fact its value, once these steps have succeeded.

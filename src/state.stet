@@ -1,7 +1,7 @@
 // What the checker knows about the system at one moment. Facts change independently of each other,
 // so keeping each fact's possible values loses nothing: any combination of them can happen.
 
-import ./meaning { allows, last_change, last_change_by, partial_changes }
+import ./meaning { allows, last_change, partial_changes, passing_check, settled_by }
 import ./runbook { Assignment, Candidates, Fact, FactId, Need, Step }
 import ./runs { Run, origins, origins_after_checks, shows }
 
@@ -56,8 +56,8 @@ fn State.maybe_set(edit self, changes: [Assignment]) {
 // which lines they come from.
 pub spec fn State.is_after(self, facts: [Fact], done: [Step]) -> Bool {
   @facts.size == facts.size and every fact in 0..facts.size {
-    if last_change_by(done, fact) is some(change) {
-      every held in @facts[fact] { held.value == change.value }
+    if settled_by(facts[fact].start, done, fact) is some(line) {
+      every held in @facts[fact] { held.value == line.value }
     } else {
       @facts[fact] == facts[fact].start
     }
@@ -70,34 +70,46 @@ pub spec fn State.has_origins(self, facts: [Fact], done: [Step]) -> Bool {
     and every fact in 0..facts.size { @facts[fact] == origins(facts[fact].start, done, fact) }
 }
 
-// Whether the fact is already certain to pass any of these checks that is about it.
-spec fn State.is_only_confirmed(self, fact: Int, checks: [Assignment]) -> Bool {
+// Whether each of these checks that is about the fact is already certain to pass, or can't pass.
+spec fn State.learns_nothing(self, fact: Int, checks: [Assignment]) -> Bool {
   0 <= fact < @facts.size and every check in checks {
     if check.fact == fact {
-      every held in @facts[fact] { held.value == check.value }
+      (every held in @facts[fact] { held.value == check.value })
+        or (every held in @facts[fact] { held.value != check.value })
     }
   }
 }
 
-// The step has succeeded.
+// The step has succeeded, or is taken to have gone ahead in spite of a check that can't succeed.
 pub fn State.complete(edit self, step: Step) {
+  // Only a `sets` line can give a fact a value that it couldn't have had before.
+  claim every fact in 0..@facts.size {
+    every held in @facts[fact] {
+      step.action.sets.has(held) or any was in (old @facts)[fact] { was.value == held.value }
+    }
+  }
+
   // A fact that the step changes is blamed on that change. Otherwise it keeps the origin that it
-  // had, unless the step checks for a value that it wasn't certain to have.
+  // had, unless one of the step's checks could go either way.
   claim @facts.size == (old @facts).size and every fact in 0..@facts.size {
     if last_change(step.action.sets, fact) is some(change) {
       @facts[fact] == [change]
-    } else if (old self).is_only_confirmed(fact, step.checks) {
+    } else if (old self).learns_nothing(fact, step.checks) {
       @facts[fact] == (old @facts)[fact]
     } else {
       @facts[fact].size == 1 and @facts[fact][0].fact == fact and step.checks.has(@facts[fact][0])
     }
   }
 
-  // Whichever line is its origin, a fact that's checked and not changed has the value looked for.
+  // Whichever line is its origin, a fact that passes a check and isn't changed has the value looked
+  // for. If it can't pass, it's left as it was.
   claim every fact in 0..@facts.size {
-    if last_change(step.action.sets, fact) is none
-        and last_change(step.checks, fact) is some(check) {
-      every held in @facts[fact] { held.value == check.value }
+    if last_change(step.action.sets, fact) is none {
+      if passing_check((old @facts)[fact], step.checks, fact) is some(check) {
+        every held in @facts[fact] { held.value == check.value }
+      } else {
+        @facts[fact] == (old @facts)[fact]
+      }
     }
   }
 
