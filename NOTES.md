@@ -7,14 +7,15 @@ REVIEWS.md has eight, each with an example and an alternative. These three can l
 - Should a rollback action be able to fail? Today it succeeds if its needs are met.
 
 ## Rules that must always hold
-1. If a step is marked reversible, I can get back from it: whatever part of it was done, every rollback action has what it needs, and every protected fact ends as it started.
-2. If I can always get back from a step, it is marked reversible. There are no false alarms.
+1. If a step is marked reversible, I can get back from it: whatever part of it was done, every rollback action has what it needs, and every protected fact ends as it started. That holds even after a check that can't succeed.
+2. If I can always get back from a step, it is marked reversible. There are no false alarms, even after a check that can't succeed.
 3. A runbook never passes if it can strand me before it has warned me.
 4. The state that is printed for a failure leaves out nothing that could happen to the customer.
 5. When a rollback depends on something that is gone, I'm told which action needs it and which line removed it, however often it was confirmed since.
 6. Confirming something that was already certain never changes which line is blamed.
 7. A line that the checker doesn't understand is refused, and never skipped.
 8. A clause that I wrote in a title is refused, and never silently ignored.
+9. A check that can't succeed is never blamed for a value: I'm told which line really gave it.
 
 ## Other rules that a user would notice
 - A failed atomic step has made none of its changes. It's still only reversible if it can also be backed out after it has succeeded.
@@ -22,8 +23,8 @@ REVIEWS.md has eight, each with an example and an alternative. These three can l
 - The customer's state is the protected facts.
 - An announcement covers its own step and every later one, even if the way back returns for a while.
 - A step's own need that is in doubt, or a check that can't succeed, fails the runbook even after an announcement. The later steps are still reviewed, as if that step had gone ahead.
-- A need says nothing new about a fact on the way forward. Only `sets` and `checks` make an uncertain fact known.
-- A check is given as a value's origin only if it settles an uncertain fact, or can't succeed. If the fact was already certain to have that value, the value keeps its origin wherever one is printed: a step's change, the start, or an earlier check.
+- A need says nothing new about a fact on the way forward. Only `sets`, and a check that can succeed, make an uncertain fact known.
+- A check is given as a value's origin only if it settles an uncertain fact. Otherwise each value keeps its origin wherever one is printed: a step's change, the start, or an earlier check.
 - If an action sets one fact several times, the last value stands, and a failed step may stop at any of them.
 - A step can check each fact only once.
 - Facts that aren't protected needn't be restored, and a runbook that succeeds may end with protected facts changed.

@@ -60,6 +60,8 @@ A line belongs to the one that it's indented under. A line that begins with `#` 
 
 **The rollback.** When a step fails, the technician runs its `on failure` actions, then its `undo` actions unless it's atomic, and then each earlier step's `undo` actions, latest step first. They're stuck at the first need that isn't met.
 
+**A check that can't succeed** is reported as an unmet need, and fails the runbook. It says nothing new about its fact, which keeps the values and origins that it had. The step is still reviewed as if it had gone ahead: its `sets` are made, and its other checks count as usual.
+
 **Reversible.** A step is reversible if every rollback action's needs are met and every protected fact returns to its starting value, both after any failure of the step, and if the work is called off just after it succeeds.
 
 **Passing.** A runbook passes if every step's needs are certain to be met, every check can succeed, and every step is reversible until a point of no return is announced.
@@ -68,13 +70,12 @@ A line belongs to the one that it's indented under. A line that begins with `#` 
 
 These are proved of any runbook, of any size. They're about the checker's findings, called the review. Turning those into text and an exit code is only tested, and so is the walk through a rollback that `--step` prints.
 
-They all suppose that each check passes when its step succeeds. If a check can't pass, the runbook fails, but the review carries on as if it had passed. So mend that check before you trust the verdict on its step or a later one.
-
 - A step gets the verdict "reversible" exactly when it is, and a runbook passes exactly when it should, as those words are defined above (src/review.stet, against src/meaning.stet).
 - A step is named as a point of no return exactly when it isn't reversible, though the work could still be called off as it began. It's called announced exactly when that step or an earlier one has the announcement. So the first step that isn't reversible is always named, and a runbook only fails if some step is an unannounced point of no return, or has an unmet need or a check that can't pass (src/review.stet, src/promise.stet).
 - Nobody is stranded without a warning. Take a reversible step, or any step before the first announcement in a runbook that passes. Whatever the uncertain facts really were, and whatever part of the step was done, the rollback runs to its end and restores every protected fact (src/promise.stet).
+- A check never gives a fact a value. Even after one that can't succeed, the verdicts go by the values that the facts can really have, from their start and the `sets` lines (src/state.stet, src/promise.stet).
 - No state is left out. However a step fails, the review has each protected fact's real value as the rollback begins, and again where it gets stuck or ends. The same goes for backing out after a step, and for the end of the runbook (src/review.stet, against src/runs.stet).
-- If a rollback can get stuck, the review has that action and its need, and the line that gave the fact its value is among those blamed. So is the line that keeps a protected fact from being restored (src/review.stet). A step that only confirms a certain value leaves its origin alone (src/state.stet), so the line that removed something is blamed however often that was confirmed (src/promise.stet).
+- If a rollback can get stuck, the review has that action and its need, and the line that gave the fact its value is among those blamed. So is the line that keeps a protected fact from being restored (src/review.stet). A check that only confirms a certain value, or can't succeed, leaves the fact's origins alone (src/state.stet), so the line that removed something is blamed whatever was checked since (src/promise.stet).
 
 One thing is proved of reading the file:
 
@@ -84,7 +85,7 @@ The rest is only tested, mostly on random runbooks of up to eight facts and six 
 
 - That a good runbook is accepted, and each line reaches the step or action that it's under, with the meaning that its author gave it, whatever odd spaces or invisible characters its equation has. That a line with a wrong word, equation, place, indentation or character is refused, and that the earliest such line is named.
 - That a title is refused exactly when it has a clause, however that's typed (src/titles.tests).
-- That the review lists nothing that can't happen, says "is" or "may be" rightly, and blames the right lines for a step's own unmet need. These are compared with a model that acts out every run of over a thousand runbooks. On the same runbooks, leaving out the checks that only confirm a certain value changes nothing in the report or in `--step`.
+- That the review lists nothing that can't happen, says "is" or "may be" rightly, and blames the right lines for a step's own unmet need. These are compared with a model that acts out every run of over a thousand runbooks. On the same runbooks, leaving out the checks that only confirm a certain value changes nothing in the report or in `--step`. Leaving out those that can't succeed only takes their unmet needs out of the review, so they're never blamed for a value.
 - The text. Every word of the report and of `--step`, and the exit codes 0 and 1, are compared with what the model's runs call for. The messages for mistakes and the exit code 2 have examples.
 - That the checker ends and doesn't crash, which the proofs take for granted. Its time grows with the square of the number of steps, and 2,000 take a second or two. A very long report takes longer, and has to fit in memory: if each of 2,000 undos may get stuck, it's 750 MB, and takes about ten seconds and 3 GB.
 

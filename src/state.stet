@@ -120,7 +120,10 @@ pub fn State.complete(edit self, step: Step) {
   }
 
   for check in step.checks {
-    if @unmet(check.as_need()) is not none { @facts[check.fact] = [check] }
+    // A check only says something new if it could have gone either way.
+    if @unmet(check.as_need()) is some(unmet) and not unmet.is_certain {
+      @facts[check.fact] = [check]
+    }
   }
 
   @set(step.action.sets)
