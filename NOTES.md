@@ -1,11 +1,5 @@
 # Notes
 
-## Open questions about the spec
-REVIEWS.md has eight, each with an example and an alternative. These three can let a runbook pass that hurts someone:
-- Should a runbook need a last line, so that one which was cut short is refused? Today it's checked as far as it goes.
-- Should a runbook fail if its success leaves service down? Today only the way back is judged.
-- Should a rollback action be able to fail? Today it succeeds if its needs are met.
-
 ## Rules that must always hold
 1. If a step is marked reversible, I can get back from it: whatever part of it was done, every rollback action has what it needs, and every protected fact ends as it started. That holds even after a check that can't succeed.
 2. If I can always get back from a step, it is marked reversible. There are no false alarms, even after a check that can't succeed.
@@ -19,7 +13,6 @@ REVIEWS.md has eight, each with an example and an alternative. These three can l
 
 ## Other rules that a user would notice
 - A failed atomic step has made none of its changes. It's still only reversible if it can also be backed out after it has succeeded.
-- A rollback action succeeds if its needs are met.
 - The customer's state is the protected facts.
 - An announcement covers its own step and every later one, even if the way back returns for a while.
 - A step's own need that is in doubt, or a check that can't succeed, fails the runbook even after an announcement. The later steps are still reviewed, as if that step had gone ahead.
@@ -27,12 +20,14 @@ REVIEWS.md has eight, each with an example and an alternative. These three can l
 - A check is given as a value's origin only if it settles an uncertain fact. Otherwise each value keeps its origin wherever one is printed: a step's change, the start, or an earlier check.
 - If an action sets one fact several times, the last value stands, and a failed step may stop at any of them.
 - A step can check each fact only once.
-- Facts that aren't protected needn't be restored, and a runbook that succeeds may end with protected facts changed.
+- Facts that aren't protected needn't be restored.
 - An announcement on a step that is reversible is pointed out, but isn't an error.
 - If the way back is lost, regained and lost again, each loss is marked as a point of no return.
 - The rollback after a step succeeds is only printed if it doesn't restore service.
 - With `--step`, the summary and the exit code are still those of the whole runbook.
 - Names and values are read as a person sees them. In an equation, any kind of space parts words, invisible characters are dropped, and an accent means the same however it's encoded. Letters of different alphabets still differ, even if they look alike. Indentation and keywords only take plain spaces and tabs.
 - Before a clause's keyword in a title, a letter or a decimal digit of any alphabet counts as one. Anything else, such as `_`, `-` or an accent that Unicode can't join to its letter, doesn't, so that title is refused.
-- In an equation, a `#` that touches a word is part of that word, and a value may be repeated.
+- In an equation, a `#` that touches a word is part of that word.
+- A `fact`, `needs` or `leaves` line that gives one value twice, as a person sees it, is refused, and the first value to be repeated is named. The same value on two lines is fine.
+- Each place where a rollback may get stuck lists every protected fact.
 - Reading stops at the first mistake, which is the one on the earliest line. A runbook with no steps, a fact that isn't declared, a comment at the end of an equation, and any control character or direction mark other than a tab or a line ending are all mistakes.

@@ -66,6 +66,14 @@ A line belongs to the one that it's indented under. A line that begins with `#` 
 
 **Passing.** A runbook passes if every step's needs are certain to be met, every check can succeed, and every step is reversible until a point of no return is announced.
 
+## Limits
+
+The checker only knows what the runbook says, and assumes that nothing else changes a fact meanwhile.
+
+- A runbook needs no last line. One that was cut short is checked as far as it goes, and can pass.
+- Only the way back is judged, whatever state success leaves. A runbook can pass though it ends with service down, so read its "If every step succeeds" line.
+- A rollback action succeeds if its needs are met. Its own failure is never considered.
+
 ## What's proved, and what's tested
 
 These are proved of any runbook, of any size. They're about the checker's findings, called the review. Turning those into text and an exit code is only tested, and so is the walk through a rollback that `--step` prints.
@@ -88,5 +96,3 @@ The rest is only tested, mostly on random runbooks of up to eight facts and six 
 - That the review lists nothing that can't happen, says "is" or "may be" rightly, and blames the right lines for a step's own unmet need. These are compared with a model that acts out every run of over a thousand runbooks. On the same runbooks, leaving out the checks that only confirm a certain value changes nothing in the report or in `--step`. Leaving out those that can't succeed only takes their unmet needs out of the review, so they're never blamed for a value.
 - The text. Every word of the report and of `--step`, and the exit codes 0 and 1, are compared with what the model's runs call for. The messages for mistakes and the exit code 2 have examples.
 - That the checker ends and doesn't crash, which the proofs take for granted. Its time grows with the square of the number of steps, and 2,000 take a second or two. A very long report takes longer, and has to fit in memory: if each of 2,000 undos may get stuck, it's 750 MB, and takes about ten seconds and 3 GB.
-
-The checker only knows what the runbook says. It assumes that a rollback action succeeds if its needs are met, and that nothing else changes a fact meanwhile.

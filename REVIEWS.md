@@ -22,6 +22,8 @@ Tried on the built program: the edges of each rule, odd characters and line endi
 
 ### For the owner to decide
 
+All eight have since been decided: 1, 5 and 7 were changed, and the rest stay as they are. README.md and NOTES.md have today's rules.
+
 Each of these was tried, and could be what you want. The likeliest to hurt someone come first.
 
 1. **A clause on the same line as `undo` or `on failure` is taken as its title.** With `undo needs image = present`, the need is never checked. With `on failure leaves firmware = corrupt`, nothing is left. Either runbook can pass though it strands the technician. The alternative is to refuse a title that reads as a clause about a declared fact.
