@@ -37,7 +37,7 @@ To mend it, give step 2 an undo that puts the image back, or add the line `point
 
 ## The language
 
-A line belongs to the one that it's indented under. A line that begins with `#` is a comment. Names and values are single words of your choice, and case matters.
+A line belongs to the one that it's indented under. A line that begins with `#` is a comment. Names and values are single words of your choice, and case matters. A line can't give the same value twice.
 
 | At the top, before the steps | Meaning |
 |-|-|
@@ -91,7 +91,7 @@ One thing is proved of reading the file:
 
 The rest is only tested, mostly on random runbooks of up to eight facts and six steps, with their lines in any order and layout (src/drafts.tests):
 
-- That a good runbook is accepted, and each line reaches the step or action that it's under, with the meaning that its author gave it, whatever odd spaces or invisible characters its equation has. That a line with a wrong word, equation, place, indentation or character is refused, and that the earliest such line is named.
+- That a good runbook is accepted, and each line reaches the step or action that it's under, with the meaning that its author gave it, whatever odd spaces or invisible characters its equation has. That a line with a wrong word, equation, place, indentation or character, or a repeated value, is refused, and that the earliest such line is named.
 - That a title is refused exactly when it has a clause, however that's typed (src/titles.tests).
 - That the review lists nothing that can't happen, says "is" or "may be" rightly, and blames the right lines for a step's own unmet need. These are compared with a model that acts out every run of over a thousand runbooks. On the same runbooks, leaving out the checks that only confirm a certain value changes nothing in the report or in `--step`. Leaving out those that can't succeed only takes their unmet needs out of the review, so they're never blamed for a value.
 - The text. Every word of the report and of `--step`, and the exit codes 0 and 1, are compared with what the model's runs call for. The messages for mistakes and the exit code 2 have examples.

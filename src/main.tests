@@ -635,3 +635,19 @@ test "a title that only resembles a clause is printed as it was written" with sc
     }
   })
 }
+
+test "a repeated value is refused, and named" with scenarios {
+  with_tool(() => {
+    write_file(
+      "night",
+      """
+        protect service = up
+        step Flash the card
+          leaves service = down or slow or down
+        """,
+    )
+
+    expect run_command("night")
+      == CommandResult { exit_code: 2, stderr: "night:3: the value `down` is given twice\n" }
+  })
+}

@@ -48,6 +48,10 @@ fn bad_equations(line: DraftLine) -> List<Text> {
     text.replace("=", " is "),
   ]
 
+  for value in (right else "").words() {
+    if value != "or" { bad.push("{text} or {value}") }
+  }
+
   if line.keyword is "protect" | "sets" | "checks" { bad.push("{text} or x") }
   if line.place != :top { bad.push("{left.trim_end()}_={right else ""}") }
   bad

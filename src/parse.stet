@@ -178,6 +178,7 @@ fn parse_fact(line: Line, id: FactId) -> Fact {
     fail line.error("a protected fact has to start with one known value")
   }
 
+  refuse_repeats(line, values)
   start = values.map(value => Assignment { fact: id, value, line: line.number, source: :start })
   Fact { name, is_protected: protected is not none, start }
 }
@@ -220,7 +221,9 @@ fn parse_step(block: Block, title: Str, number: Int, ids: FactIds) -> Step {
 
       step.checks.push(check)
     } else if line.after("leaves") is some(rest) {
-      step.leaves.append(parse_assignments(line, rest, :failure(number), ids))
+      left = parse_assignments(line, rest, :failure(number), ids)
+      refuse_repeats(line, left.map(change => change.value))
+      step.leaves.append(left)
     } else if not add_clause(edit step.action, line, :step(number), ids) {
       fail line.error(
         "expected `needs`, `sets`, `checks`, `leaves`, `undo`, `on failure`, "
@@ -298,7 +301,9 @@ fn add_clause(edit action: Action, line: Line, source: Source, ids: FactIds) -> 
 
   if line.after("needs") is some(rest) {
     (name, values) = parse_equation(line, rest)
-    action.needs.push(Need { fact: find_fact(line, name, ids), values, line: line.number })
+    fact = find_fact(line, name, ids)
+    refuse_repeats(line, values)
+    action.needs.push(Need { fact, values, line: line.number })
     return true
   }
 
@@ -324,6 +329,15 @@ fn parse_assignments(line: Line, text: Str, source: Source, ids: FactIds) -> Lis
 
 fn find_fact(line: Line, name: Str, ids: FactIds) -> FactId {
   ids.get(name) else fail line.error("`{name}` isn't declared by `fact` or `protect`")
+}
+
+// The second of two equal values is probably a slip for another, which would go unchecked.
+fn refuse_repeats(line: Line, values: [Text]) {
+  var given = Set<Text>()
+  for value in values {
+    if given.has(value) { fail line.error("the value `{value}` is given twice") }
+    given.add(value)
+  }
 }
 
 // Reads `NAME = VALUE or VALUE …`, which has at least one value.

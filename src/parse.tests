@@ -108,6 +108,25 @@ test "mistakes in a step" {
     == "4: expected `needs` or `sets` in a rollback action"
 }
 
+test "a value that's given twice on a line is refused, however it's typed" {
+  again = each("pr\u{ea}t", "pre\u{302}t", "pr\u{200b}\u{ea}t\u{a0}")
+  values = each("pr\u{ea}t or {again}", "x or pr\u{ea}t or y or {again} or x")
+  message = "the value `pr\u{ea}t` is given twice"
+  expect refusal("fact a = {values}") == "1: {message}"
+  expect step_refusal("  {each("needs", "leaves")} a = {values}") == "3: {message}"
+  expect step_refusal("  {each("undo", "on failure")} U\n    needs a = {values}") == "4: {message}"
+}
+
+test "a value may be given again on another line, or in another case" {
+  keyword = each("needs", "leaves")
+  expect step_refusal("  {keyword} a = x or X or a\n  {keyword} a = x") == "accepted"
+}
+
+test "a line that only takes one value says so, even if the second is the same" {
+  expect refusal("protect a = x or x") == "1: a protected fact has to start with one known value"
+  expect step_refusal("  {each("sets", "checks")} a = x or x") == "3: expected just one value"
+}
+
 test "a line that is nearly right is refused" {
   line = each("atomic no", "atomically", "set a = y", "point of return", "step T", "undoing")
   expect step_refusal("  {line}").starts_with("3: expected `needs`, `sets`")
