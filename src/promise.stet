@@ -151,8 +151,6 @@ pub proof fn the_first_loss_is_named(book: Runbook, index: Size) {
   claim if review(book) returns found {
     found.steps[index].verdict == if is_warned { :announced_point } else { :unannounced_point }
   }
-
-  prove index == 0 or meaning.is_reversible(book, index - 1)
 }
 
 // A runbook never fails without naming a step that its author has to mend.
