@@ -80,8 +80,8 @@ These are proved of any runbook, of any size. They're about the checker's findin
 
 - A step gets the verdict "reversible" exactly when it is, and a runbook passes exactly when it should, as those words are defined above (src/review.stet, against src/meaning.stet).
 - A step is named as a point of no return exactly when it isn't reversible, though the work could still be called off as it began. It's called announced exactly when that step or an earlier one has the announcement. So the first step that isn't reversible is always named, and a runbook only fails if some step is an unannounced point of no return, or has an unmet need or a check that can't pass (src/review.stet, src/promise.stet).
-- Nobody is stranded without a warning. Take a reversible step, or any step before the first announcement in a runbook that passes. Whatever the uncertain facts really were, and whatever part of the step was done, the rollback runs to its end and restores every protected fact (src/promise.stet).
-- A check never gives a fact a value. Even after one that can't succeed, the verdicts go by the values that the facts can really have, from their start and the `sets` lines (src/state.stet, src/promise.stet).
+- Nobody is stranded without a warning. Take a reversible step, or any step before the first announcement in a runbook that passes. Whatever the uncertain facts really were, and whatever part of the step was done, the rollback runs to its end and restores every protected fact (src/promise.stet). This covers each night that gets as far as that step, passing the checks that can succeed and going ahead past any that can't.
+- A check never gives a fact a value that it couldn't have had. Even after one that can't succeed, the verdicts go by the values that the facts can really have, from their start and the `sets` lines (src/state.stet, src/promise.stet).
 - No state is left out. However a step fails, the review has each protected fact's real value as the rollback begins, and again where it gets stuck or ends. The same goes for backing out after a step, and for the end of the runbook (src/review.stet, against src/runs.stet).
 - If a rollback can get stuck, the review has that action and its need, and the line that gave the fact its value is among those blamed. So is the line that keeps a protected fact from being restored (src/review.stet). A check that only confirms a certain value, or can't succeed, leaves the fact's origins alone (src/state.stet), so the line that removed something is blamed whatever was checked since (src/promise.stet).
 
