@@ -8,8 +8,11 @@
 5. When a rollback depends on something that is gone, I'm told which action needs it and which line removed it, however often it was confirmed since.
 6. Confirming something that was already certain never changes which line is blamed.
 7. A line that the checker doesn't understand is refused, and never skipped.
-8. A clause that I wrote in a title is refused, and never silently ignored.
+8. A clause that I wrote in a title is refused, and never silently ignored. There, "takes" is only wording, and not a clause.
 9. A check that can't succeed is never blamed for a value: I'm told which line really gave it.
+10. If I begin a step by its printed time, never pause, and nothing takes longer than written, the window doesn't close on me. Where it says "to roll back", I can restore service however the step ends. After an announcement, I can finish if nothing fails.
+11. No printed time is earlier than README.md's rules for the window require.
+12. A runbook with no window is never judged by time, and its report says nothing of time.
 
 ## Other rules that a user would notice
 - A failed atomic step has made none of its changes. It's still only reversible if it can also be backed out after it has succeeded.
@@ -30,4 +33,7 @@
 - In an equation, a `#` that touches a word is part of that word.
 - A `fact`, `needs` or `leaves` line that gives one value twice, as a person sees it, is refused, and the first value to be repeated is named. The same value on two lines is fine.
 - Each place where a rollback may get stuck lists every protected fact.
-- Reading stops at the first mistake, which is the one on the earliest line. A runbook with no steps, a fact that isn't declared, a comment at the end of an equation, and any control character or direction mark other than a tab or a line ending are all mistakes.
+- The words of a `window` or a `takes` line are parted by plain spaces and tabs, and its numbers have only the digits 0 to 9. `takes 05 min` is fine, but `takes 5min`, `takes +5 min` and `window 1:00 to 2:00` are mistakes.
+- A `window` that comes after a step doesn't count, so a `takes` above it is the first mistake.
+- Times taken are always printed in minutes. The time needed may be 0, or more than a day, though no window is.
+- Reading stops at the first mistake, which is the one on the earliest line. A missing `takes` comes after every other, even that no fact is protected. A runbook with no steps, a fact that isn't declared, a comment at the end of an equation, and any control character or direction mark other than a tab or a line ending are all mistakes.
