@@ -9,6 +9,7 @@ pub spec fn action_has(action: Action, number: Int) -> Bool {
   action.line == number
     or (any need in action.needs { need.line == number })
     or (any change in action.sets { change.line == number })
+    or (action.takes is some(takes) and takes.line == number)
 }
 
 // `atomic` and `point of no return` don't keep their line's number, so they go by its text.
@@ -25,5 +26,6 @@ pub spec fn step_has(step: Step, number: Int, text: Str) -> Bool {
 pub spec fn runbook_has(book: Runbook, number: Int, text: Str) -> Bool {
   (any step in book.steps { step_has(step, number, text) })
     or (any fact in book.facts { fact.start[0].line == number })
+    or (book.window is some(window) and window.line == number)
     or (book.title is some(title) and after_keyword(text, "runbook") == title)
 }

@@ -2,7 +2,7 @@
 // author meant by it, which is worked out as the text is written and never by reading it.
 
 import random
-import ./runbook { Action, Assignment, Fact, FactId, Need, Runbook, Source, Step }
+import ./runbook { Action, Assignment, Fact, FactId, Need, Runbook, Source, Step, Takes, Window }
 
 pub data Draft { book: Runbook, lines: List<DraftLine>, line_ending: Text }
 pub data DraftLine { indent: Text, text: Text, place: Place, keyword: Text = "" }
@@ -26,7 +26,11 @@ pub fn draw(seed: u64) -> Draft {
 // Some of these differ only in case, begin with each other, or look like the language's own words.
 const fact_names: List<Text> = ["link", "Link", "link2", "disk", "step", "sets", "café", "a.b/c"]
 const value_names: List<Text> = ["ok", "OK", "ok-déjà"]
-const titles: List<Text> = ["Swap the card", "atomic", "Sets link = ok", "Ticket #", "Réglage"]
+
+const titles: List<Text> = [
+  "Swap the card", "atomic", "Sets link = ok", "Ticket #", "Réglage", "takes 5 min",
+]
+
 const fillers: List<Text> = ["", "#", "# A note.", "#step Old", "# sets link = OK", "# atomic"]
 
 // The model acts out every combination of the uncertain facts' values.
@@ -75,10 +79,28 @@ fn Author.values(edit self, count: Int) -> List<Text> {
 // No two titles are the same, so that a report can't name the wrong action unnoticed.
 fn Author.title(edit self) -> Text { "{@one_of(titles)} {@lines.size}" }
 
+pub fn clock(minute: Int) -> Text { "{(minute / 60).zero_pad(2)}:{(minute % 60).zero_pad(2)}" }
+
+// Most windows are about as long as the work, and many of them run past midnight.
+fn Author.window(edit self, margin: Str) {
+  opens = @rng.between(if @once_in(2) { 0 } else { 1410 }, 1439)
+  closes = (opens + @rng.between(1, if @once_in(4) { 1439 } else { 50 })) % 1440
+  gap = @one_of([" ", "\t "])
+  line = @write(:top, margin, "window", "{clock(opens)}{gap}to{gap}{clock(closes)}")
+  @book.window = Window { opens, closes, line }
+}
+
+fn Author.takes(edit self, place: Place, indent: Str) -> Takes {
+  minutes = @rng.between(0, if @once_in(40) { 1440 } else { 6 })
+  gap = @one_of([" ", "\t "])
+  Takes { minutes, line: @write(place, indent, "takes", "{minutes}{gap}min") }
+}
+
 fn Author.declare(edit self, margin: Str) {
   names = @rng.sample(fact_names, @rng.between(1, fact_names.size))
   always_protected = @rng.below(names.size)
   title_at = @rng.below(2 * names.size)
+  window_at = @rng.below(2 * names.size)
   for fact, name in names {
     is_protected = fact == always_protected or @once_in(4)
     is_known = is_protected
@@ -90,6 +112,8 @@ fn Author.declare(edit self, margin: Str) {
       _ = @write(:top, margin, "runbook", title)
       @book.title = title
     }
+
+    if fact == window_at { @window(margin) }
 
     equation = @equation(name, values)
     line = @write(:top, margin, if is_protected { "protect" } else { "fact" }, equation)
@@ -121,11 +145,12 @@ fn Author.heading(edit self, place: Place, indent: Str, keyword: Str) -> Action 
   Action { line: @write(place, indent, keyword, title), title }
 }
 
-type Part = needs | sets | checks | leaves | undo | cleanup | is_atomic | is_announced
+type Part = needs | sets | checks | leaves | undo | cleanup | is_atomic | is_announced | takes
 
-// Up to so many of each part, in any order.
+// Up to so many of each part, and one `takes` if there's a window, in any order.
 fn Author.parts(edit self, limits: [(Part, Int)]) -> List<Part> {
   var parts = limits.flat_map(((part, limit)) => List.filled(@rng.below(limit + 1), part))
+  if @book.window is not none { parts.push(:takes) }
   @rng.shuffle(edit parts)
   parts
 }
@@ -137,6 +162,8 @@ fn Author.rollback_action(edit self, outer: Str, keyword: Str, step_number: Int)
     fact = @any_fact()
     if part == :needs {
       action.needs.push(@clause(:rollback_action, indent, "needs", fact, 3))
+    } else if part == :takes {
+      action.takes = @takes(:rollback_action, indent)
     } else {
       clause = @clause(:rollback_action, indent, "sets", fact, 1)
       action.sets.append(assignments(clause, :rollback(step_number)))
@@ -176,6 +203,7 @@ fn Author.step(edit self, margin: Str, number: Int) {
         step.leaves.append(assignments(@clause(:step, indent, "leaves", fact, 2), :failure(number)))
       :undo => step.undos.push(@rollback_action(indent, "undo", number))
       :cleanup => step.cleanups.push(@rollback_action(indent, "on failure", number))
+      :takes => step.action.takes = @takes(:step, indent)
       :is_atomic => {
         _ = @write(:step, indent, "atomic")
         step.is_atomic = true

@@ -12,7 +12,13 @@ fn takes_body(line: DraftLine) -> Bool { line.keyword is "step" | "undo" | "on f
 
 // Lines that would be good somewhere else.
 fn strays(place: Place, fact: Str) -> List<Text> {
-  declarations: List<Text> = ["runbook T", "protect new = x", "fact new = x", "step T"]
+  declarations: List<Text> = [
+    "runbook T",
+    "protect new = x",
+    "fact new = x",
+    "step T",
+    "window 01:00 to 02:00",
+  ]
   clauses: List<Text> = ["needs {fact} = x", "sets {fact} = x"]
   others: List<Text> = [
     "checks {fact} = x",
@@ -24,7 +30,7 @@ fn strays(place: Place, fact: Str) -> List<Text> {
   ]
 
   match place {
-    :top => clauses + others
+    :top => clauses + others + ["takes 5 min"]
     :step => declarations
     :rollback_action => declarations + others
     :filler => []
@@ -73,6 +79,9 @@ fn bad_texts(line: DraftLine, fact: Str) -> List<Text> {
     bad + [line.keyword]
   } else if line.keyword is "atomic" | "point of no return" {
     bad + ["{text} no", "{text} # why", "not {text}"]
+  } else if line.keyword is "window" | "takes" {
+    bad
+      + [line.keyword, "{text} # why", "{text.trim()}0", "{word} -{rest.trim()}", "{word} ={rest}"]
   } else {
     bad + bad_equations(line)
   }
@@ -139,4 +148,25 @@ test "of two spoiled lines, the refusal names the earlier" (seed: u64) {
   later = rng.between(1, draft.lines.size - 1)
   draft.lines[later] = rng.choice(spoiled(draft, later)) else panic("any line can be spoiled")
   expect_refusals(draft, rng.below(later))
+}
+
+test "whichever `takes` lines are left out, the refusal names the first title without one" (
+  seed: u64,
+) {
+  var draft = drafts.draw(seed), rng = random.new(seed), titles = List<Int>()
+  for action in draft.book.steps.flat_map(step => [step.action] + step.undos + step.cleanups) {
+    if action.takes is some(takes) and rng.chance(0.3) {
+      draft.lines[takes.line - 1].text = ""
+      titles.push(action.line)
+    }
+  }
+
+  expect refused_line(draft) == titles.min()
+}
+
+test "if the window is left out, the refusal names the first `takes`" (seed: u64) {
+  var draft = drafts.draw(seed)
+  draft.lines.retain(line => line.keyword != "window")
+  expect refused_line(draft)
+    == draft.lines.find_where(line => line.keyword == "takes").map(at => at + 1)
 }

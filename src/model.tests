@@ -245,9 +245,9 @@ fn expect_agreement(seed: u64) -> (Int, Bool) {
 
 test "the checker agrees with the model" (seed: u64) { _ = expect_agreement(seed) }
 
-test "it agrees on a thousand runbooks, which include plenty of good and bad ones" {
+test "it agrees on two thousand runbooks, which include plenty of good and bad ones" {
   set_time_limit(120s)
-  results = List.filled_by(1000, seed => expect_agreement(u64(seed)))
+  results = List.filled_by(2000, seed => expect_agreement(u64(seed)))
   expect results.count(result => result.0 >= 2) >= 50
   expect 100 <= results.count(result => result.1) <= 900
 }

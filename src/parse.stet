@@ -3,7 +3,9 @@
 
 import unicode
 import ./accounted { action_has, is_blank_or_comment, runbook_has, step_has }
-import ./runbook { Action, Assignment, Fact, FactId, Need, Runbook, Source, Step }
+import ./runbook {
+  Action, Assignment, Fact, FactId, Minutes, Need, Runbook, Source, Step, Takes, TimeOfDay, Window,
+}
 
 pub data SyntaxError { line: Int?, message: Text }
 
@@ -40,7 +42,21 @@ pub fn parse(text: Str) -> Runbook {
     }
   }
 
+  if book.window is not none {
+    for step in book.steps { refuse_missing_takes(step) }
+  }
+
   book
+}
+
+fn refuse_missing_takes(step: Step) {
+  untimed = ([step.action] + step.undos + step.cleanups).filter(action => action.takes is none)
+  if untimed.min_by(action => action.line) is some(first) {
+    fail SyntaxError {
+      line: first.line,
+      message: "there is a window, so this needs a line such as `takes 5 min` under it",
+    }
+  }
 }
 
 fn parse_lines(lines: [Line]) -> Runbook {
@@ -59,13 +75,16 @@ fn parse_lines(lines: [Line]) -> Runbook {
     block.refuse_misalignment()
     line = block.head
     if line.after("step") is some(title) {
-      book.steps.push(parse_step(block, title, book.steps.size + 1, ids))
+      book.steps.push(parse_step(block, title, book.steps.size + 1, ids, book.window is not none))
       continue
     }
 
     if line.after("runbook") is some(title) {
       if book.title is not none { fail line.error("the runbook already has a title") }
       book.title = parse_title(line, title)
+    } else if line.after("window") is some(times) {
+      if book.window is not none { fail line.error("the runbook already has a window") }
+      book.window = parse_window(line, times)
     } else {
       fact = parse_fact(line, book.facts.size)
       if ids.has(fact.name) { fail line.error("`{fact.name}` is declared twice") }
@@ -166,13 +185,38 @@ fn Line.after(self, keyword: Str) -> Str? { after_keyword(@text, keyword) }
 
 fn Line.is_just(self, keyword: Str) -> Bool { @after(keyword) == "" }
 
+fn parse_window(line: Line, text: Str) -> Window {
+  malformed = line.error("expected `window HH:MM to HH:MM`, with times from 00:00 to 23:59")
+  [first, "to", second] = text.words().list() else fail malformed
+  opens = parse_time(first) else fail malformed
+  closes = parse_time(second) else fail malformed
+  if opens == closes { fail line.error("the window's two times have to differ") }
+  Window { opens, closes, line: line.number }
+}
+
+fn parse_time(text: Str) -> TimeOfDay? {
+  (left, some(right)) = text.cut(':') else return none
+  if left.size != 2 or right.size != 2 { return none }
+  hour = try left.parse_digits(10)
+  minute = try right.parse_digits(10)
+  if hour < 24 and minute < 60 { TimeOfDay.of(hour * 60 + minute) } else { none }
+}
+
+fn parse_takes(line: Line, text: Str) -> Takes {
+  malformed = line.error("expected `takes N min`, with a whole number from 0 to 1440")
+  [digits, "min"] = text.words().list() else fail malformed
+  number = digits.parse_digits(10) else fail malformed
+  minutes = Minutes.of(number) else fail malformed
+  Takes { minutes, line: line.number }
+}
+
 fn parse_fact(line: Line, id: FactId) -> Fact {
   claim if succeeds { result.start[0].line == line.number }
 
   protected = line.after("protect")
   rest = protected
     else line.after("fact")
-    else fail line.error("expected `runbook`, `protect`, `fact` or `step`")
+    else fail line.error("expected `runbook`, `window`, `protect`, `fact` or `step`")
   (name, values) = parse_equation(line, rest)
   if protected is not none and values.size > 1 {
     fail line.error("a protected fact has to start with one known value")
@@ -183,7 +227,7 @@ fn parse_fact(line: Line, id: FactId) -> Fact {
   Fact { name, is_protected: protected is not none, start }
 }
 
-fn parse_step(block: Block, title: Str, number: Int, ids: FactIds) -> Step {
+fn parse_step(block: Block, title: Str, number: Int, ids: FactIds, has_window: Bool) -> Step {
   claim if succeeds {
     result.action.line == block.head.number
       and every line in block.body { step_has(result, line.number, line.text) }
@@ -200,12 +244,12 @@ fn parse_step(block: Block, title: Str, number: Int, ids: FactIds) -> Step {
     inner.refuse_misalignment()
     line = inner.head
     if line.after("undo") is some(undo) {
-      step.undos.push(parse_rollback_action(inner, undo, number, ids))
+      step.undos.push(parse_rollback_action(inner, undo, number, ids, has_window))
       continue
     }
 
     if line.after("on failure") is some(cleanup) {
-      step.cleanups.push(parse_rollback_action(inner, cleanup, number, ids))
+      step.cleanups.push(parse_rollback_action(inner, cleanup, number, ids, has_window))
       continue
     }
 
@@ -224,9 +268,9 @@ fn parse_step(block: Block, title: Str, number: Int, ids: FactIds) -> Step {
       left = parse_assignments(line, rest, :failure(number), ids)
       refuse_repeats(line, left.map(change => change.value))
       step.leaves.append(left)
-    } else if not add_clause(edit step.action, line, :step(number), ids) {
+    } else if not add_clause(edit step.action, line, :step(number), ids, has_window) {
       fail line.error(
-        "expected `needs`, `sets`, `checks`, `leaves`, `undo`, `on failure`, "
+        "expected `needs`, `sets`, `checks`, `leaves`, `takes`, `undo`, `on failure`, "
           + "or by itself `atomic` or `point of no return`"
       )
     }
@@ -237,7 +281,13 @@ fn parse_step(block: Block, title: Str, number: Int, ids: FactIds) -> Step {
   step
 }
 
-fn parse_rollback_action(block: Block, title: Str, step_number: Int, ids: FactIds) -> Action {
+fn parse_rollback_action(
+  block: Block,
+  title: Str,
+  step_number: Int,
+  ids: FactIds,
+  has_window: Bool,
+) -> Action {
   claim if succeeds {
     result.line == block.head.number
       and every line in block.body { action_has(result, line.number) }
@@ -251,8 +301,8 @@ fn parse_rollback_action(block: Block, title: Str, step_number: Int, ids: FactId
     }
 
     inner.refuse_misalignment()
-    if not add_clause(edit action, inner.head, :rollback(step_number), ids) {
-      fail inner.head.error("expected `needs` or `sets` in a rollback action")
+    if not add_clause(edit action, inner.head, :rollback(step_number), ids, has_window) {
+      fail inner.head.error("expected `needs`, `sets` or `takes` in a rollback action")
     }
 
     inner.refuse_body()
@@ -290,8 +340,14 @@ fn parse_title(line: Line, title: Str) -> Text {
   title
 }
 
-// Adds a `needs` or a `sets` line to an action. Returns false if the line is neither.
-fn add_clause(edit action: Action, line: Line, source: Source, ids: FactIds) -> Bool {
+// Adds a `needs`, `sets` or `takes` line to an action. Returns false if the line is none of those.
+fn add_clause(
+  edit action: Action,
+  line: Line,
+  source: Source,
+  ids: FactIds,
+  has_window: Bool,
+) -> Bool {
   claim action.line == old action.line
   claim every number: Int {
     if action_has(old action, number) { action_has(action, number) }
@@ -304,6 +360,16 @@ fn add_clause(edit action: Action, line: Line, source: Source, ids: FactIds) -> 
     fact = find_fact(line, name, ids)
     refuse_repeats(line, values)
     action.needs.push(Need { fact, values, line: line.number })
+    return true
+  }
+
+  if line.after("takes") is some(rest) {
+    if not has_window {
+      fail line.error("`takes` needs a `window` line before the first step")
+    }
+
+    if action.takes is not none { fail line.error("line {action.line} already has a `takes`") }
+    action.takes = parse_takes(line, rest)
     return true
   }
 

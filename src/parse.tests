@@ -90,7 +90,7 @@ test "a runbook with nothing to check is refused" {
 }
 
 test "mistakes in the declarations" {
-  expect refusal("steps S") == "1: expected `runbook`, `protect`, `fact` or `step`"
+  expect refusal("steps S") == "1: expected `runbook`, `window`, `protect`, `fact` or `step`"
   expect refusal("step") == "1: expected a title after `step`"
   expect refusal("runbook A\nrunbook B") == "2: the runbook already has a title"
   expect refusal("fact a = x\nprotect a = x") == "2: `a` is declared twice"
@@ -105,7 +105,7 @@ test "mistakes in a step" {
   expect step_refusal("  checks a = x\n  checks a = y") == "4: the step already checks this fact"
   expect step_refusal("  undo") == "3: expected a title after `undo`"
   expect step_refusal("  undo U\n    atomic")
-    == "4: expected `needs` or `sets` in a rollback action"
+    == "4: expected `needs`, `sets` or `takes` in a rollback action"
 }
 
 test "a value that's given twice on a line is refused, however it's typed" {
@@ -157,6 +157,86 @@ test "of two mistakes, the earlier one is reported" {
   expect step_refusal("   // note\n  sets a = y").starts_with("3: expected `needs`")
   expect step_refusal("  set a = y\n{each(" atomic", "# \u{1b}")}")
     .starts_with("3: expected `needs`")
+}
+
+// The same as `step_refusal`, with a window. The step is on line 3, and its body starts on line 4.
+fn timed_refusal(body: Str) -> Text {
+  refusal("window 23:00 to 01:00\nprotect a = x\nstep S\n{body}")
+}
+
+test "a window and a time are read, up to their limits" {
+  (written, minutes) = each(("0", 0), ("05", 5), ("1440", 1440))
+  book = parse("protect a = x\nwindow\t23:59  to 00:00\nstep S\n  takes {written}\tmin")
+  expect book.window == Window { opens: 1439, closes: 0, line: 2 }
+  expect book.steps[0].action.takes == Takes { minutes, line: 4 }
+}
+
+test "a time of day has to be HH:MM" {
+  time = each(
+    "24:00",
+    "23:60",
+    "1:00",
+    "01:0",
+    "001:00",
+    "0100",
+    "01.00",
+    "+1:00",
+    "01:-0",
+    "01:00:00",
+    "٢:00",
+  )
+  times = each("{time} to 05:00", "05:00 to {time}")
+  expect refusal("window {times}")
+    == "1: expected `window HH:MM to HH:MM`, with times from 00:00 to 23:59"
+}
+
+test "a malformed window is refused" {
+  times = each("", "01:00", "01:00 to", "01:00 - 02:00", "01:00 TO 02:00", "01:00 to 02:00 UTC")
+  expect refusal("window {times}").starts_with("1: expected `window HH:MM to HH:MM`")
+}
+
+test "a window has two different times, and comes once, before the steps" {
+  window = "window 01:00 to 02:00"
+  expect refusal("window 01:00 to 01:00") == "1: the window's two times have to differ"
+  expect refusal("{window}\n{window}") == "2: the runbook already has a window"
+  expect refusal("{window}\n  takes 5 min") == "2: nothing can be indented under line 1"
+  expect step_refusal(window) == "3: this has to come before the first step"
+}
+
+test "a malformed `takes` is refused" {
+  number = each("", "1441", "-1", "-0", "+5", "1.5", "1_0", "five", "٢", "99999999999999999999")
+  time = each("{number} min", "", "5", "5min", "5 mins", "5 MIN", "1 h", "5\u{a0}min")
+  expect timed_refusal("  takes {time}")
+    == "4: expected `takes N min`, with a whole number from 0 to 1440"
+}
+
+test "a second `takes` is refused" {
+  expect timed_refusal("  takes 5 min\n  takes 5 min") == "5: line 3 already has a `takes`"
+  expect timed_refusal("  {each("undo", "on failure")} U\n    takes 0 min\n    takes 1 min")
+    == "6: line 4 already has a `takes`"
+}
+
+test "`takes` is refused unless a window came before it" {
+  message = "`takes` needs a `window` line before the first step"
+  expect step_refusal("  takes 0 min{each("", "\nwindow 01:00 to 02:00")}") == "3: {message}"
+  expect step_refusal("  {each("undo", "on failure")} U\n    takes 5 min") == "4: {message}"
+}
+
+test "a missing `takes` is reported at the first title that lacks one" {
+  message = "there is a window, so this needs a line such as `takes 5 min` under it"
+  actions = each("  undo U\n  on failure F", "  on failure F\n  undo U", "  undo takes 5 min")
+  expect timed_refusal(actions) == "3: {message}"
+  expect timed_refusal("{actions}\n  takes 5 min\nstep T") == "4: {message}"
+}
+
+test "a missing `takes` is only reported if there's no other mistake" {
+  expect timed_refusal("step T\n{each("  sets b = y", "  takes long", "# \u{1b}")}")
+    .starts_with("5: ")
+  expect refusal("window 01:00 to 02:00\nstep S").starts_with("0: no fact is protected")
+}
+
+test "in a title or an equation, `takes` and `window` are only words" {
+  expect refusal("protect window = takes\nstep takes 5 min\n  undo takes window = x") == "accepted"
 }
 
 table Piece   | text: Str {

@@ -236,8 +236,8 @@ const rare_phrases: List<Text> = [
   "There are no rollback actions",
 ]
 
-test "it does for a thousand runbooks, which between them print every kind of line" {
+test "it does for two thousand runbooks, which between them print every kind of line" {
   set_time_limit(120s)
-  printouts = List.filled_by(1000, seed => expect_printout(u64(seed)))
+  printouts = List.filled_by(2000, seed => expect_printout(u64(seed)))
   expect rare_phrases.filter(phrase => printouts.count(text => text.contains(phrase)) < 20) == []
 }

@@ -3,7 +3,20 @@
 // A fact's position in `Runbook.facts`.
 pub type FactId = Size
 
-pub data Runbook { title: Text? = none, facts: List<Fact> = [], steps: List<Step> = [] }
+pub data Runbook {
+  title: Text? = none,
+  window: Window? = none,
+  facts: List<Fact> = [],
+  steps: List<Step> = [],
+}
+
+pub const minutes_per_day = 1440
+
+// Minutes since midnight.
+pub type TimeOfDay = Int where 0 <= it < minutes_per_day
+
+// The maintenance window. If it closes at an earlier time than it opens, that's on the next day.
+pub data Window { opens: TimeOfDay, closes: TimeOfDay, line: Int } where opens != closes
 
 pub data Fact {
   name: Text,
@@ -30,7 +43,18 @@ pub data Step {
 }
 
 // Something that a technician does, on the way forward or on the way back.
-pub data Action { title: Text, line: Int, needs: List<Need> = [], sets: List<Assignment> = [] }
+pub data Action {
+  title: Text,
+  line: Int,
+  needs: List<Need> = [],
+  sets: List<Assignment> = [],
+  // Every action has one if the runbook has a window, and otherwise none does.
+  takes: Takes? = none,
+}
+
+// The longest that an action takes, even when it fails.
+pub data Takes { minutes: Minutes, line: Int }
+pub type Minutes = Int where 0 <= it <= minutes_per_day
 
 // A need is met if the fact has any one of the values.
 pub data Need { fact: FactId, values: List<Text>, line: Int }
