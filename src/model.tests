@@ -7,7 +7,7 @@ import ./parse { parse }
 import ./report { report }
 import ./review { review }
 import ./rollback { Outcome }
-import ./runbook { Action, Assignment, Fact, Need, Runbook, Step }
+import ./runbook { Action, Assignment, Fact, Need, Runbook, Step, Window }
 import ./state { Reading, UnmetNeed }
 import ./walkthrough { walkthrough }
 
@@ -105,6 +105,8 @@ pub data Stage {
   had_way_back: Bool,
   is_reversible: Bool,
   is_warned: Bool,
+  // The step's own time, if there's a window.
+  takes: Int?,
 }
 
 pub data Night {
@@ -113,6 +115,40 @@ pub data Night {
   // The checks that only looked at what was already certain.
   confirmations: List<Assignment> = [],
   impossible_checks: List<Assignment> = [],
+  // What the clock says at each minute of the window, from its opening to its close.
+  clock: List<Int>? = none,
+}
+
+fn ticks(window: Window) -> List<Int> {
+  var now: Int = window.opens, all: List<Int> = [window.opens]
+  while now != window.closes {
+    now = if now == 23 * 60 + 59 { 0 } else { now + 1 }
+    all.push(now)
+  }
+
+  all
+}
+
+pub fn minutes_for(plan: [Action]) -> Int {
+  plan.sum(action => action.takes?.minutes else panic("there is a window"))
+}
+
+pub fn Stage.own_time(self) -> Int { @takes else panic("there is a window") }
+pub fn Stage.keeps_way_back(self) -> Bool { @is_reversible and not @is_warned }
+
+pub fn Night.time_kept(self, index: Int) -> Int {
+  stage = @stages[index]
+  if stage.keeps_way_back() {
+    return max(minutes_for(stage.failure.plan), minutes_for(stage.back_out.plan))
+  }
+
+  next = @stages.get(index + 1) else return 0
+  next.own_time() + @time_kept(index + 1)
+}
+
+// A step's latest time, in minutes from the opening of a window of this length.
+pub fn Night.latest(self, index: Int, length: Int) -> Int {
+  length - @stages[index].own_time() - @time_kept(index)
 }
 
 pub fn Night.passes(self) -> Bool {
@@ -153,6 +189,7 @@ pub fn Night.new(book: Runbook) -> Night {
     night.stages.push(Stage {
       is_reversible: failure.works(book.facts) and back_out.works(book.facts),
       is_warned: book.steps[..index + 1].any(earlier => earlier.is_announced),
+      takes: step.action.takes?.minutes,
       worlds: before,
       had_way_back,
       unmet,
@@ -161,7 +198,7 @@ pub fn Night.new(book: Runbook) -> Night {
     })
   }
 
-  Night { ..night, finish: worlds }
+  Night { ..night, finish: worlds, clock: book.window.map(ticks) }
 }
 
 fn expect_customer(facts: [Fact], readings: [Reading], worlds: [World]) {

@@ -103,6 +103,15 @@ fn verdict(book: Runbook, night: Night, index: Int) -> Text {
   }
 }
 
+fn times(night: Night, index: Int) -> List<Text> {
+  clock = night.clock else return []
+  stage = night.stages[index]
+  latest = clock.get(night.latest(index, clock.size - 1))
+  begin = latest.map(time => "Begin by {drafts.clock(time)}") else "No time to begin"
+  why = if stage.keeps_way_back() { "roll back" } else { "go on" }
+  ["  {begin} ({stage.own_time()} min for the step, {night.time_kept(index)} min to {why})"]
+}
+
 fn entry(book: Runbook, night: Night, index: Int) -> List<Text> {
   facts = book.facts
   action = book.steps[index].action
@@ -113,6 +122,7 @@ fn entry(book: Runbook, night: Night, index: Int) -> List<Text> {
     lines.push("  UNMET NEED: {unmet(facts, need, stage.worlds)}")
   }
 
+  lines.append(times(night, index))
   lines.push("  If it fails: {customer(facts, stage.failure.worlds)}")
   lines.append(endings(facts, stage.failure))
   if not stage.back_out.works(facts) {
@@ -234,6 +244,11 @@ const rare_phrases: List<Text> = [
   "  MAY GET STUCK: ",
   "Never reached.",
   "There are no rollback actions",
+  "Begin by 23:",
+  "Begin by 00:",
+  "No time to begin",
+  "min to roll back)",
+  "min to go on)",
 ]
 
 test "it does for two thousand runbooks, which between them print every kind of line" {

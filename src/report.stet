@@ -2,7 +2,8 @@
 
 import ./review { Review, StepReview, Verdict }
 import ./rollback { Outcome }
-import ./runbook { Fact, Runbook, Step }
+import ./runbook { Fact, Runbook, Step, Window }
+import ./schedule { Purpose, Slot }
 import ./wording
 
 table label(verdict: Verdict) -> Str {
@@ -11,6 +12,11 @@ table label(verdict: Verdict) -> Str {
   :past_announcement => "Not reversible: past the announced point of no return"
   :unannounced_point => "UNANNOUNCED POINT OF NO RETURN"
   :past_unannounced  => "NOT REVERSIBLE: past an unannounced point of no return"
+}
+
+table kept_for(purpose: Purpose) -> Str {
+  :roll_back => "to roll back"
+  :go_on     => "to go on"
 }
 
 pub fn report(book: Runbook, found: Review) -> Text {
@@ -29,6 +35,7 @@ pub fn step_report(book: Runbook, found: Review, index: Size) -> Text {
 fn step_entry(book: Runbook, found: Review, index: Size) -> Text {
   var out = ""
   add_heading(edit out, book.facts, index + 1, book.steps[index], found.steps[index])
+  if found.schedule is some(times) { add_times(edit out, times.window, times.slots[index]) }
   add_outcomes(edit out, book.facts, found.steps[index])
   out + "\n"
 }
@@ -44,6 +51,16 @@ fn add_heading(edit out: Text, facts: [Fact], number: Int, step: Step, found: St
   for unmet in found.unmet {
     out.add("  UNMET NEED: {wording.unmet_need(facts, unmet)}\n")
   }
+}
+
+fn add_times(edit out: Text, window: Window, slot: Slot) {
+  latest = match slot.begin_by(window) {
+    some(time) => "Begin by {wording.clock(time)}"
+    none => "No time to begin"
+  }
+
+  kept = "{slot.keeps} min {kept_for(slot.purpose)}"
+  out.add("  {latest} ({slot.takes} min for the step, {kept})\n")
 }
 
 fn add_outcomes(edit out: Text, facts: [Fact], found: StepReview) {

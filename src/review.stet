@@ -4,12 +4,15 @@ import ./meaning
 import ./rollback { Outcome, plan_after_failure, plan_after_success, roll_back }
 import ./runbook { Assignment, Fact, Runbook, Step }
 import ./runs { Run, can_reach, shows, tells_of_back_out, tells_of_failure }
+import ./schedule { Purpose, Schedule, schedule }
 import ./state { Reading, State, UnmetNeed, protected_ids }
 
 pub data Review {
   steps: List<StepReview>,
   // The customer's state if every step succeeds.
   finish: List<Reading>,
+  // None if the runbook has no window.
+  schedule: Schedule?,
 }
 
 pub data StepReview {
@@ -115,7 +118,18 @@ pub fn review(book: Runbook) -> Review {
     })
   }
 
-  Review { steps, finish: state.customer(protected_ids(book.facts)) }
+  Review {
+    steps,
+    finish: state.customer(protected_ids(book.facts)),
+    schedule: book.window.map(window => schedule(window, book.steps, purposes(book, steps))),
+  }
+}
+
+fn purposes(book: Runbook, steps: [StepReview]) -> List<Purpose> {
+  announced_at = book.steps.find_where(step => step.is_announced) else book.steps.size
+  List.filled_by(steps.size, index => {
+    if index < announced_at and steps[index].verdict == :reversible { :roll_back } else { :go_on }
+  })
 }
 
 fn unmet_needs(facts: [Fact], done: [Step], state: State, step: Step) -> List<UnmetNeed> {

@@ -18,6 +18,14 @@ pub type TimeOfDay = Int where 0 <= it < minutes_per_day
 // The maintenance window. If it closes at an earlier time than it opens, that's on the next day.
 pub data Window { opens: TimeOfDay, closes: TimeOfDay, line: Int } where opens != closes
 
+pub fn Window.length(self) -> Int { (@closes - @opens).floor_mod(minutes_per_day) }
+
+// The time so many minutes before the window closes, or none if it isn't open yet.
+pub fn Window.before_close(self, minutes: Int) -> TimeOfDay? {
+  if minutes > @length() { return none }
+  (@closes - minutes).floor_mod(minutes_per_day)
+}
+
 pub data Fact {
   name: Text,
   is_protected: Bool,
@@ -55,6 +63,10 @@ pub data Action {
 // The longest that an action takes, even when it fails.
 pub data Takes { minutes: Minutes, line: Int }
 pub type Minutes = Int where 0 <= it <= minutes_per_day
+
+pub fn Action.minutes(self) -> Int {
+  @takes?.minutes else panic("only a runbook with a window is timed")
+}
 
 // A need is met if the fact has any one of the values.
 pub data Need { fact: FactId, values: List<Text>, line: Int }

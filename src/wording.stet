@@ -1,6 +1,6 @@
 // The phrases that reports are made of.
 
-import ./runbook { Fact, FactId, Source }
+import ./runbook { Fact, FactId, Source, TimeOfDay }
 import ./state { Reading, UnmetNeed }
 
 pub fn equation(facts: [Fact], fact: FactId, values: [Text]) -> Text {
@@ -25,6 +25,8 @@ pub fn unrestored_fact(facts: [Fact], unmet: UnmetNeed) -> Text {
   need = unmet.need
   "Protected fact {facts[need.fact].name} started as {need.values.join(" or ")}, but {blame(unmet)}."
 }
+
+pub fn clock(time: TimeOfDay) -> Text { "{(time / 60).zero_pad(2)}:{(time % 60).zero_pad(2)}" }
 
 fn blame(unmet: UnmetNeed) -> Text {
   culprits = unmet.culprits.map(held => "{held.value} ({origin(held.source)}, line {held.line})")

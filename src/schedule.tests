@@ -1,0 +1,54 @@
+import ./parse { parse }
+import ./report { report }
+import ./review { review }
+
+// The lines of a runbook's report that give a length of time.
+fn times(window: Str, steps: [Str]) -> List<Text> {
+  book = parse("window {window}\nprotect service = up\n{steps.join("\n")}")
+  report(book, review(book))
+    .lines()
+    .filter(line => line.contains(" min"))
+    .map(line => "{line.trim()}")
+}
+
+const work = "step Work\n  takes 10 min\n  undo Undo it\n    takes 20 min"
+const cleanup = "  on failure Clean up\n    takes 5 min"
+const risk = "  leaves service = down"
+const announce = "  point of no return"
+
+test "a reversible step keeps the longer of its two rollbacks" {
+  expect times("01:00 to 03:00", [work, cleanup, work, cleanup, "  atomic"])[..2] == [
+    "Begin by 02:25 (10 min for the step, 25 min to roll back)",
+    "Begin by 02:10 (10 min for the step, 40 min to roll back)",
+  ]
+}
+
+test "from an announcement on, even a reversible step only keeps time to go on" {
+  expect times("01:00 to 03:00", [work, work, announce, work])[..3] == [
+    "Begin by 02:30 (10 min for the step, 20 min to roll back)",
+    "Begin by 02:40 (10 min for the step, 10 min to go on)",
+    "Begin by 02:50 (10 min for the step, 0 min to go on)",
+  ]
+}
+
+test "a step with no way back keeps time to reach the next way back, and to take it" {
+  expect times("01:00 to 03:00", [work, risk, work, work])[0]
+    == "Begin by 02:00 (10 min for the step, 50 min to go on)"
+}
+
+test "a latest time may be on either side of midnight, but not before the window opens" {
+  (window, latest) = each(
+    ("23:00 to 00:30", "Begin by 00:00"),
+    ("23:00 to 00:29", "Begin by 23:59"),
+    ("00:01 to 00:00", "Begin by 23:30"),
+    ("23:45 to 00:15", "Begin by 23:45"),
+    ("23:46 to 00:15", "No time to begin"),
+  )
+
+  expect times(window, [work])[0] == "{latest} (10 min for the step, 20 min to roll back)"
+}
+
+test "a latest time that's a day too early isn't taken for one in the window" {
+  expect times("01:00 to 03:00", [work, announce, "step Wait\n  takes 1440 min"])[0]
+    == "No time to begin (10 min for the step, 1440 min to go on)"
+}
