@@ -83,8 +83,8 @@ pub fn clock(minute: Int) -> Text { "{(minute / 60).zero_pad(2)}:{(minute % 60).
 
 // Most windows are about as long as the work, and many of them run past midnight.
 fn Author.window(edit self, margin: Str) {
-  opens = @rng.between(if @once_in(2) { 0 } else { 1410 }, 1439)
-  closes = (opens + @rng.between(1, if @once_in(4) { 1439 } else { 50 })) % 1440
+  opens = @rng.between(if @once_in(2) { 0 } else { 1425 }, 1439)
+  closes = (opens + @rng.between(1, if @once_in(4) { 1439 } else { 25 })) % 1440
   gap = @one_of([" ", "\t "])
   line = @write(:top, margin, "window", "{clock(opens)}{gap}to{gap}{clock(closes)}")
   @book.window = Window { opens, closes, line }

@@ -151,8 +151,22 @@ pub fn Night.latest(self, index: Int, length: Int) -> Int {
   length - @stages[index].own_time() - @time_kept(index)
 }
 
+// How long after its latest time each step begins, on a night when they all take their full time.
+pub fn Night.delays(self, length: Int) -> List<Int> {
+  var now = 0, delays = List<Int>()
+  for index, stage in @stages {
+    delays.push(now - @latest(index, length))
+    now += stage.own_time()
+  }
+
+  delays
+}
+
+fn Night.fits_in(self, length: Int) -> Bool { @delays(length).all(delay => delay <= 0) }
+
 pub fn Night.passes(self) -> Bool {
   @stages.all(stage => stage.unmet.is_empty() and (stage.is_reversible or stage.is_warned))
+    and (@clock is not some(clock) or @fits_in(clock.size - 1))
 }
 
 fn looked_for(check: Assignment) -> Need {

@@ -109,7 +109,9 @@ fn times(night: Night, index: Int) -> List<Text> {
   latest = clock.get(night.latest(index, clock.size - 1))
   begin = latest.map(time => "Begin by {drafts.clock(time)}") else "No time to begin"
   why = if stage.keeps_way_back() { "roll back" } else { "go on" }
-  ["  {begin} ({stage.own_time()} min for the step, {night.time_kept(index)} min to {why})"]
+  line = "  {begin} ({stage.own_time()} min for the step, {night.time_kept(index)} min to {why})"
+  delay = night.delays(clock.size - 1)[index]
+  if delay > 0 { [line, "  OUT OF TIME: it may begin {delay} min too late."] } else { [line] }
 }
 
 fn entry(book: Runbook, night: Night, index: Int) -> List<Text> {
@@ -146,6 +148,10 @@ fn summary(book: Runbook, night: Night) -> List<Text> {
 
     if book.steps[index].is_announced {
       lines.push("{name} is announced as the point of no return.")
+    }
+
+    if night.clock is some(clock) and night.delays(clock.size - 1)[index] > 0 {
+      lines.push("{name} may begin too late.")
     }
   }
 
@@ -249,6 +255,9 @@ const rare_phrases: List<Text> = [
   "No time to begin",
   "min to roll back)",
   "min to go on)",
+  "to roll back)\n  OUT OF TIME",
+  "to go on)\n  OUT OF TIME",
+  "begin 1 min too late",
 ]
 
 test "it does for two thousand runbooks, which between them print every kind of line" {

@@ -61,6 +61,9 @@ fn add_times(edit out: Text, window: Window, slot: Slot) {
 
   kept = "{slot.keeps} min {kept_for(slot.purpose)}"
   out.add("  {latest} ({slot.takes} min for the step, {kept})\n")
+  if slot.lateness(window) is some(minutes) {
+    out.add("  OUT OF TIME: it may begin {minutes} min too late.\n")
+  }
 }
 
 fn add_outcomes(edit out: Text, facts: [Fact], found: StepReview) {
@@ -112,6 +115,10 @@ fn summary(book: Runbook, found: Review) -> Text {
 
     if book.steps[index].is_announced {
       out.add("  {name} is announced as the point of no return.\n")
+    }
+
+    if found.schedule is some(times) and times.slots[index].lateness(times.window) is not none {
+      out.add("  {name} may begin too late.\n")
     }
   }
 

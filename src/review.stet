@@ -61,7 +61,10 @@ pub spec fn StepReview.tells_of_every_run(self, book: Runbook, index: Int) -> Bo
     and tells_of_back_out(@back_out, book.facts, book.steps[..index + 1])
 }
 
-pub fn Review.passes(self) -> Bool { @steps.all(step => step.is_acceptable()) }
+pub fn Review.passes(self) -> Bool {
+  if @schedule is some(times) and not times.fits() { return false }
+  @steps.all(step => step.is_acceptable())
+}
 
 fn StepReview.is_acceptable(self) -> Bool { @unmet.is_empty() and @verdict.is_acceptable }
 

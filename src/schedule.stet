@@ -6,8 +6,15 @@ import ./runbook { Action, Step, TimeOfDay, Window }
 
 pub data Schedule { window: Window, slots: List<Slot> }
 
-// One step's own time, and what it keeps in hand for after it ends.
-pub data Slot { takes: Int, keeps: Int, purpose: Purpose }
+// The time for one step.
+pub data Slot {
+  // How far into the window it begins, if each step before it takes its full time.
+  begins: Int,
+  takes: Int,
+  // What it keeps in hand for after it ends.
+  keeps: Int,
+  purpose: Purpose,
+}
 
 // What a step keeps time for.
 pub type Purpose = roll_back | go_on
@@ -22,7 +29,8 @@ pub fn schedule(window: Window, steps: [Step], purposes: [Purpose]) -> Schedule 
       :go_on => if slots.first() is some(next) { next.takes + next.keeps } else { 0 }
     }
 
-    slots.insert(0, Slot { takes: step.action.minutes(), keeps, purpose: purposes[index] })
+    begins = steps[..index].sum(earlier => earlier.action.minutes())
+    slots.insert(0, Slot { begins, takes: step.action.minutes(), keeps, purpose: purposes[index] })
   }
 
   Schedule { window, slots }
@@ -38,3 +46,14 @@ fn total_minutes(plan: [Action]) -> Int { plan.sum(action => action.minutes()) }
 
 // A step's latest time, or none if that's before the window opens.
 pub fn Slot.begin_by(self, window: Window) -> TimeOfDay? { window.before_close(@takes + @keeps) }
+
+// The shortest window in which the step isn't late.
+fn Slot.time_needed(self) -> Int { @begins + @takes + @keeps }
+
+// How long after its latest time a step may begin, or none if it's in time.
+pub fn Slot.lateness(self, window: Window) -> Int? {
+  overrun = @time_needed() - window.length()
+  if overrun > 0 { overrun } else { none }
+}
+
+pub fn Schedule.fits(self) -> Bool { @slots.all(slot => slot.lateness(@window) is none) }

@@ -1,10 +1,15 @@
 import ./parse { parse }
 import ./report { report }
 import ./review { review }
+import ./runbook { Runbook }
+
+fn book_of(window: Str, steps: [Str]) -> Runbook {
+  parse("window {window}\nprotect service = up\n{steps.join("\n")}")
+}
 
 // The lines of a runbook's report that give a length of time.
 fn times(window: Str, steps: [Str]) -> List<Text> {
-  book = parse("window {window}\nprotect service = up\n{steps.join("\n")}")
+  book = book_of(window, steps)
   report(book, review(book))
     .lines()
     .filter(line => line.contains(" min"))
@@ -51,4 +56,17 @@ test "a latest time may be on either side of midnight, but not before the window
 test "a latest time that's a day too early isn't taken for one in the window" {
   expect times("01:00 to 03:00", [work, announce, "step Wait\n  takes 1440 min"])[0]
     == "No time to begin (10 min for the step, 1440 min to go on)"
+}
+
+test "a step may begin at its latest time, but a minute later fails the runbook" {
+  expect review(book_of("01:00 to 02:00", [work, work])).passes()
+
+  late = review(book_of("01:00 to 01:59", [work, work]))
+  expect not late.passes() and late.steps.all(step => step.verdict == :reversible)
+  expect times("01:00 to 01:59", [work, work])[2] == "OUT OF TIME: it may begin 1 min too late."
+}
+
+test "an announcement doesn't excuse a late step" {
+  expect review(book_of("01:00 to 01:20", [work, announce, work])).passes()
+  expect not review(book_of("01:00 to 01:19", [work, announce, work])).passes()
 }
