@@ -164,6 +164,12 @@ pub fn Night.delays(self, length: Int) -> List<Int> {
 
 fn Night.fits_in(self, length: Int) -> Bool { @delays(length).all(delay => delay <= 0) }
 
+pub fn Night.shortest_window(self) -> Int {
+  var length = 0
+  while not @fits_in(length) { length += 1 }
+  length
+}
+
 pub fn Night.passes(self) -> Bool {
   @stages.all(stage => stage.unmet.is_empty() and (stage.is_reversible or stage.is_warned))
     and (@clock is not some(clock) or @fits_in(clock.size - 1))

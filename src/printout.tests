@@ -163,6 +163,12 @@ pub fn expected_report(book: Runbook, night: Night) -> Text {
   if book.title is some(title) { lines = [title, ""] }
   for index in 0..book.steps.size { lines.append(entry(book, night, index)) }
   lines.push("If every step succeeds: {customer(book.facts, night.finish)}")
+  if night.clock is some(clock) {
+    needed = night.shortest_window()
+    start = clock.reversed().get(needed).map(time => " Start by {drafts.clock(time)}.") else ""
+    lines.push("Time needed: {needed} min of {clock.size - 1}.{start}")
+  }
+
   (lines + [""] + summary(book, night) + [""]).join("\n")
 }
 
@@ -258,6 +264,7 @@ const rare_phrases: List<Text> = [
   "to roll back)\n  OUT OF TIME",
   "to go on)\n  OUT OF TIME",
   "begin 1 min too late",
+  "Start by",
 ]
 
 test "it does for two thousand runbooks, which between them print every kind of line" {

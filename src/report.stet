@@ -3,7 +3,7 @@
 import ./review { Review, StepReview, Verdict }
 import ./rollback { Outcome }
 import ./runbook { Fact, Runbook, Step, Window }
-import ./schedule { Purpose, Slot }
+import ./schedule { Purpose, Schedule, Slot }
 import ./wording
 
 table label(verdict: Verdict) -> Str {
@@ -23,8 +23,16 @@ pub fn report(book: Runbook, found: Review) -> Text {
   var out = ""
   if book.title is some(title) { out.add("{title}\n\n") }
   for index in 0..book.steps.size { out.add(step_entry(book, found, index)) }
-  out.add("If every step succeeds: {wording.readings(book.facts, found.finish)}\n\n")
+  out.add("If every step succeeds: {wording.readings(book.facts, found.finish)}\n")
+  if found.schedule is some(times) { add_time_needed(edit out, times) }
+  out.add("\n")
   out + summary(book, found)
+}
+
+fn add_time_needed(edit out: Text, times: Schedule) {
+  out.add("Time needed: {times.time_needed()} min of {times.window.length()}.")
+  if times.start_by() is some(time) { out.add(" Start by {wording.clock(time)}.") }
+  out.add("\n")
 }
 
 // The same, with just one step's entry.

@@ -57,3 +57,13 @@ pub fn Slot.lateness(self, window: Window) -> Int? {
 }
 
 pub fn Schedule.fits(self) -> Bool { @slots.all(slot => slot.lateness(@window) is none) }
+
+// The shortest window in which no step is late.
+pub fn Schedule.time_needed(self) -> Int {
+  var longest = 0
+  for slot in @slots { longest = max(longest, slot.time_needed()) }
+  longest
+}
+
+// The latest time for the work to start, or none if it doesn't fit.
+pub fn Schedule.start_by(self) -> TimeOfDay? { @window.before_close(@time_needed()) }

@@ -70,3 +70,20 @@ test "an announcement doesn't excuse a late step" {
   expect review(book_of("01:00 to 01:20", [work, announce, work])).passes()
   expect not review(book_of("01:00 to 01:19", [work, announce, work])).passes()
 }
+
+test "the time needed is that of the tightest step, which needn't be the last" {
+  steps: [Str] = [work, work, work, announce]
+  expect times("23:00 to 00:30", steps).last() == "Time needed: 60 min of 90. Start by 23:30."
+  expect times("23:00 to 00:00", steps).last() == "Time needed: 60 min of 60. Start by 23:00."
+  expect times("23:00 to 23:59", steps).last() == "Time needed: 60 min of 59."
+}
+
+test "work may need no time, or more than a day" {
+  expect times("01:00 to 02:00", ["step Look\n  takes 0 min"]) == [
+    "Begin by 02:00 (0 min for the step, 0 min to roll back)",
+    "Time needed: 0 min of 60. Start by 02:00.",
+  ]
+
+  expect times("01:00 to 02:00", [work, "step Wait\n  takes 1440 min"]).last()
+    == "Time needed: 1470 min of 60."
+}
