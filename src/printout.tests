@@ -2,7 +2,7 @@
 // culprits are listed in the order in which the runs first show them.
 
 import ./drafts
-import ./model { Night, Rollback, World, meets, protected }
+import ./model { Night, Rollback, World, meets, minutes_for, protected }
 import ./parse { parse }
 import ./report { report, step_report }
 import ./review { review }
@@ -210,6 +210,9 @@ pub fn expected_step(book: Runbook, night: Night, index: Int) -> Text {
 
     going = Rollback(going, [action]).finished()
     lines.append(knowledge(facts, going))
+    if book.window is not none and not going.is_empty() {
+      lines.push("  Done {minutes_for(rollback.plan[..position + 1])} min after the failure.")
+    }
   }
 
   (lines + [""] + entry(book, night, index) + summary(book, night) + [""]).join("\n")
@@ -265,6 +268,7 @@ const rare_phrases: List<Text> = [
   "to go on)\n  OUT OF TIME",
   "begin 1 min too late",
   "Start by",
+  "min after the failure.",
 ]
 
 test "it does for two thousand runbooks, which between them print every kind of line" {

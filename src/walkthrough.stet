@@ -20,6 +20,7 @@ pub fn walkthrough(book: Runbook, index: Size) -> Text {
   plan = plan_after_failure(done, step)
   if plan.is_empty() { out.add("\nThere are no rollback actions to run.\n") }
 
+  var elapsed = 0
   for position, action in plan {
     out.add("\nRollback action {position + 1}: {action.title} (line {action.line})\n")
     if progress.state is none {
@@ -35,6 +36,10 @@ pub fn walkthrough(book: Runbook, index: Size) -> Text {
     }
 
     out.add(knowledge(book.facts, progress))
+    if action.takes is some(takes) and progress.state is not none {
+      elapsed += takes.minutes
+      out.add("  Done {elapsed} min after the failure.\n")
+    }
   }
 
   out
