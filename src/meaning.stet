@@ -131,3 +131,46 @@ pub spec fn is_acceptable(book: Runbook, index: Int) -> Bool {
     and can_begin(book.facts, book.steps[..index], book.steps[index])
     and (is_reversible(book, index) or is_warned(book, index))
 }
+
+// An action's written time. The checker never times one that has none.
+pub spec fn written_time(action: Action) -> Int { action.takes?.minutes else 0 }
+
+pub spec fn time_for(plan: [Action]) -> Int { plan.sum(action => written_time(action)) }
+
+pub spec fn time_for_steps(steps: [Step]) -> Int { steps.sum(step => written_time(step.action)) }
+
+pub spec fn keeps_way_back(book: Runbook, index: Int) -> Bool {
+  is_reversible(book, index) and not is_warned(book, index)
+}
+
+// The time that a step keeps in hand for after it ends.
+pub spec fn time_kept(book: Runbook, index: Int) -> Int {
+  claim result >= 0
+  decreases book.steps.size - index
+
+  if not 0 <= index < book.steps.size { return 0 }
+  if keeps_way_back(book, index) {
+    after_failure = failure_actions(book.steps[..index], book.steps[index])
+    return max(time_for(after_failure), time_for(undo_actions(book.steps[..index + 1])))
+  }
+
+  next = book.steps.get(index + 1) else return 0
+  written_time(next.action) + time_kept(book, index + 1)
+}
+
+// A step's latest time, in minutes from the opening of a window of this length.
+pub spec fn latest(book: Runbook, index: Int, length: Int) -> Int {
+  require 0 <= index < book.steps.size
+
+  length - written_time(book.steps[index].action) - time_kept(book, index)
+}
+
+pub spec fn fits_in(book: Runbook, length: Int) -> Bool {
+  every index in 0..book.steps.size {
+    time_for_steps(book.steps[..index]) <= latest(book, index, length)
+  }
+}
+
+pub spec fn is_in_time(book: Runbook) -> Bool {
+  if book.window is some(window) { fits_in(book, window.length()) } else { true }
+}

@@ -157,9 +157,11 @@ pub proof fn the_first_loss_is_named(book: Runbook, index: Size) {
 pub proof fn a_failure_has_a_reason(book: Runbook) {
   require not review(book).passes()
 
-  claim any step in review(book).steps {
+  claim (any step in review(book).steps {
     step.verdict == :unannounced_point or not step.unmet.is_empty()
-  }
+  })
+    or (review(book).schedule is some(times)
+      and any slot in times.slots { slot.lateness(times.window) is not none })
 
   spec found = review(book)
   prove every index, step in found.steps {

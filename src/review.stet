@@ -76,7 +76,11 @@ pub fn review(book: Runbook) -> Review {
   }
 
   claim every index, step in result.steps { is_true_of(step.verdict, book, index) }
-  claim result.passes() == every index in 0..book.steps.size { meaning.is_acceptable(book, index) }
+  claim result.passes()
+    == (meaning.is_in_time(book)
+      and every index in 0..book.steps.size { meaning.is_acceptable(book, index) })
+  claim result.schedule?.window == book.window
+  claim if result.schedule is some(times) { times.is_right_for(book) }
   claim every index, step in result.steps { step.tells_of_every_run(book, index) }
   claim every run: Run {
     if can_reach(book.facts, book.steps, run.world) { shows(result.finish, book.facts, run.world) }
@@ -124,12 +128,17 @@ pub fn review(book: Runbook) -> Review {
   Review {
     steps,
     finish: state.customer(protected_ids(book.facts)),
-    schedule: book.window.map(window => schedule(window, book.steps, purposes(book, steps))),
+    schedule: book.window.map(window => schedule(book, window, purposes(book, steps))),
   }
 }
 
 fn purposes(book: Runbook, steps: [StepReview]) -> List<Purpose> {
-  announced_at = book.steps.find_where(step => step.is_announced) else book.steps.size
+  claim result.size == steps.size and every index, purpose in result {
+    (purpose == :roll_back)
+      == (steps[index].verdict == :reversible and not meaning.is_warned(book, index))
+  }
+
+  announced_at = book.steps.find_where(step => step.is_announced) else steps.size
   List.filled_by(steps.size, index => {
     if index < announced_at and steps[index].verdict == :reversible { :roll_back } else { :go_on }
   })

@@ -18,10 +18,21 @@ pub type TimeOfDay = Int where 0 <= it < minutes_per_day
 // The maintenance window. If it closes at an earlier time than it opens, that's on the next day.
 pub data Window { opens: TimeOfDay, closes: TimeOfDay, line: Int } where opens != closes
 
-pub fn Window.length(self) -> Int { (@closes - @opens).floor_mod(minutes_per_day) }
+// What the clock says so many minutes after the window opens.
+pub spec fn Window.clock_after(self, minutes: Int) -> Int { (@opens + minutes) % 1440 }
+
+pub fn Window.length(self) -> Int {
+  // It closes the first time that the clock says so.
+  claim 0 < result < 1440 and @clock_after(result) == @closes
+
+  (@closes - @opens).floor_mod(minutes_per_day)
+}
 
 // The time so many minutes before the window closes, or none if it isn't open yet.
 pub fn Window.before_close(self, minutes: Int) -> TimeOfDay? {
+  claim (result is none) == (minutes > @length())
+  claim if result is some(time) { time == @clock_after(@length() - minutes) }
+
   if minutes > @length() { return none }
   (@closes - minutes).floor_mod(minutes_per_day)
 }

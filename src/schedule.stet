@@ -1,8 +1,9 @@
 // Fits the steps, and the time that each keeps in hand, into the maintenance window. Every length
 // of time is in minutes.
 
+import ./meaning { failure_actions, time_for, time_for_steps, undo_actions, written_time }
 import ./rollback { plan_after_failure, plan_after_success }
-import ./runbook { Action, Step, TimeOfDay, Window }
+import ./runbook { Action, Runbook, Step, TimeOfDay, Window }
 
 pub data Schedule { window: Window, slots: List<Slot> }
 
@@ -19,11 +20,31 @@ pub data Slot {
 // What a step keeps time for.
 pub type Purpose = roll_back | go_on
 
-pub fn schedule(window: Window, steps: [Step], purposes: [Purpose]) -> Schedule {
-  require purposes.size == steps.size
+pub spec fn Slot.is_right_for(self, book: Runbook, index: Int) -> Bool {
+  0 <= index < book.steps.size
+    and @begins == time_for_steps(book.steps[..index])
+    and @takes == written_time(book.steps[index].action)
+    and @keeps == meaning.time_kept(book, index)
+    and (@purpose == :roll_back) == meaning.keeps_way_back(book, index)
+}
 
+pub spec fn Schedule.is_right_for(self, book: Runbook) -> Bool {
+  @slots.size == book.steps.size and every index, slot in @slots { slot.is_right_for(book, index) }
+}
+
+pub fn schedule(book: Runbook, window: Window, purposes: [Purpose]) -> Schedule {
+  proved require purposes.size == book.steps.size and every index, purpose in purposes {
+    (purpose == :roll_back) == meaning.keeps_way_back(book, index)
+  }
+
+  claim result.window == window and result.is_right_for(book)
+
+  steps = book.steps
   var slots = List<Slot>()
   for index, step in reverse steps {
+    invariant slots.size == steps.size - index
+    invariant every at, slot in slots { slot.is_right_for(book, index + at) }
+
     keeps = match purposes[index] {
       :roll_back => longer_rollback(steps, index)
       :go_on => if slots.first() is some(next) { next.takes + next.keeps } else { 0 }
@@ -42,7 +63,11 @@ fn longer_rollback(steps: [Step], index: Size) -> Int {
   max(after_failure, after_success)
 }
 
-fn total_minutes(plan: [Action]) -> Int { plan.sum(action => action.minutes()) }
+fn total_minutes(plan: [Action]) -> Int {
+  claim result == time_for(plan)
+
+  plan.sum(action => action.minutes())
+}
 
 // A step's latest time, or none if that's before the window opens.
 pub fn Slot.begin_by(self, window: Window) -> TimeOfDay? { window.before_close(@takes + @keeps) }
