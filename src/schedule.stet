@@ -85,6 +85,9 @@ pub fn Schedule.fits(self) -> Bool { @slots.all(slot => slot.lateness(@window) i
 
 // The shortest window in which no step is late.
 pub fn Schedule.time_needed(self) -> Int {
+  claim every slot in @slots { slot.time_needed() <= result }
+  claim result == 0 or any slot in @slots { slot.time_needed() == result }
+
   var longest = 0
   for slot in @slots { longest = max(longest, slot.time_needed()) }
   longest
