@@ -1,4 +1,4 @@
-// What it means for a line not to have been skipped, for the parser's claims to refer to.
+// What it means for a line not to be skipped or missing, for the parser's claims to refer to.
 
 import ./parse { after_keyword }
 import ./runbook { Action, Runbook, Step }
@@ -28,4 +28,10 @@ pub spec fn runbook_has(book: Runbook, number: Int, text: Str) -> Bool {
     or (any fact in book.facts { fact.start[0].line == number })
     or (book.window is some(window) and window.line == number)
     or (book.title is some(title) and after_keyword(text, "runbook") == title)
+}
+
+pub spec fn is_timed(step: Step) -> Bool {
+  step.action.takes is not none
+    and (every undo in step.undos { undo.takes is not none })
+    and (every cleanup in step.cleanups { cleanup.takes is not none })
 }

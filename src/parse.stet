@@ -2,7 +2,7 @@
 // are nested by their indentation, and then each is given its meaning.
 
 import unicode
-import ./accounted { action_has, is_blank_or_comment, runbook_has, step_has }
+import ./accounted { action_has, is_blank_or_comment, is_timed, runbook_has, step_has }
 import ./runbook {
   Action, Assignment, Fact, FactId, Minutes, Need, Runbook, Source, Step, Takes, TimeOfDay, Window,
 }
@@ -24,6 +24,11 @@ pub fn parse(text: Str) -> Runbook {
       content = whole.trim_start().trim()
       is_blank_or_comment(content) or runbook_has(result, index + 1, content)
     }
+  }
+
+  // With a window, no action's time is left out of account.
+  claim if succeeds and result.window is not none {
+    every step in result.steps { is_timed(step) }
   }
 
   (lines, unreadable) = significant_lines(text)
@@ -50,6 +55,8 @@ pub fn parse(text: Str) -> Runbook {
 }
 
 fn refuse_missing_takes(step: Step) {
+  claim succeeds == is_timed(step)
+
   untimed = ([step.action] + step.undos + step.cleanups).filter(action => action.takes is none)
   if untimed.min_by(action => action.line) is some(first) {
     fail SyntaxError {
