@@ -46,6 +46,7 @@ pub proof fn there_is_time_to_roll_back(
   claim review(book).steps[index].verdict == :reversible
   claim ended + spent.sum() <= close(times.window)
 
+  // Whichever rollback is run, it takes no longer than its written times add up to.
   after_failure = failure_actions(book.steps[..index], book.steps[index])
   if is_no_slower(spent, after_failure) {
     adds_up(spent, after_failure)
