@@ -1,11 +1,12 @@
 # runbook
 
-Checks that a maintenance runbook has a way back. It considers failure at every step, follows the written rollback, and prints the state in which the customer would be left. Each step is either shown to be reversible, or marked as being at or past a point of no return. A runbook fails if that point isn't announced.
+Checks that a maintenance runbook has a way back. It considers failure at every step, follows the written rollback, and prints the state in which the customer would be left. Each step is either shown to be reversible, or marked as being at or past a point of no return. A runbook fails if that point isn't announced. Given a maintenance window, it also says by when each step has to begin.
 
     stet release -o out/runbook                     # builds it
     out/runbook examples/database.runbook           # passes
     out/runbook examples/router.runbook             # has an unannounced point of no return
     out/runbook examples/router.runbook --step 2    # walks through one failure's rollback
+    out/runbook examples/window.runbook             # fits the work into a window
 
 It exits with 0 if the runbook passes, 1 if it fails, and 2 if it couldn't be read or the report couldn't be written. For standard input, name the file `-`.
 
@@ -42,6 +43,7 @@ A line belongs to the one that it's indented under. A line that begins with `#` 
 | At the top, before the steps | Meaning |
 |-|-|
 | `runbook TITLE` | An optional title. |
+| `window HH:MM to HH:MM` | An optional maintenance window, given once. The times are from 00:00 to 23:59, and must differ. An earlier second time means the next day. |
 | `protect NAME = VALUE` | A fact that the customer depends on, and its starting value. A rollback has to bring it back. There must be at least one. |
 | `fact NAME = VALUE or VALUE …` | Any other fact. With several values, it starts uncertain. |
 
@@ -52,11 +54,12 @@ A line belongs to the one that it's indented under. A line that begins with `#` 
 | `atomic` | If the step fails, none of its changes have been made. |
 | `leaves NAME = VALUE or VALUE …` | What a failure may leave behind, even if the step is atomic. |
 | `checks NAME = VALUE` | The step only succeeds if the fact has this value as it begins, so later steps can rely on it. |
-| `undo TITLE` | A rollback action, with its own `needs` and `sets` under it. There may be several, which run as written. |
+| `takes N min` | The longest that this takes, even when it fails: a whole number from 0 to 1440. With a window, every step and rollback action has exactly one. Without a window, none may. |
+| `undo TITLE` | A rollback action, with its own `needs`, `sets` and `takes` under it. There may be several, which run as written. |
 | `on failure TITLE` | The same, but it only runs if this step fails. |
 | `point of no return` | Announces that from this step on, there may be no way back. |
 
-**Titles.** A title is the whole rest of its line, and a clause belongs on a line of its own. So the title of a `step`, an `undo` or an `on failure` is refused if it has a clause anywhere in it, as in `undo needs image = present`. Here a clause is `needs`, `sets`, `checks` or `leaves`, in lower case and with no letter or digit just before it, then spacing, then any one word, and then `=`, with or without spacing before it. Odd spaces and invisible characters count as they do in an equation. Other wording in a title is never checked: `undo Boot if the image is present` needs nothing, and `step Sets image = deleted` sets nothing. A `runbook` title may say anything.
+**Titles.** A title is the whole rest of its line, and a clause belongs on a line of its own. So the title of a `step`, an `undo` or an `on failure` is refused if it has a clause anywhere in it, as in `undo needs image = present`. Here a clause is `needs`, `sets`, `checks` or `leaves`, in lower case and with no letter or digit just before it, then spacing, then any one word, and then `=`, with or without spacing before it. Odd spaces and invisible characters count as they do in an equation. Other wording in a title is never checked: `undo Boot if the image is present` needs nothing, `step Sets image = deleted` sets nothing, and `undo Boot, which takes 5 min` gives no time. A `runbook` title may say anything.
 
 **The rollback.** When a step fails, the technician runs its `on failure` actions, then its `undo` actions unless it's atomic, and then each earlier step's `undo` actions, latest step first. They're stuck at the first need that isn't met.
 
@@ -64,7 +67,43 @@ A line belongs to the one that it's indented under. A line that begins with `#` 
 
 **Reversible.** A step is reversible if every rollback action's needs are met and every protected fact returns to its starting value, both after any failure of the step, and if the work is called off just after it succeeds.
 
-**Passing.** A runbook passes if every step's needs are certain to be met, every check can succeed, and every step is reversible until a point of no return is announced.
+**Passing.** A runbook passes if every step's needs are certain to be met, every check can succeed, every step is reversible until a point of no return is announced, and no step is late.
+
+## The maintenance window
+
+    window 23:00 to 01:00
+    protect primary = old_server
+
+    step Move to the new server
+      takes 40 min
+      sets primary = new_server
+      undo Move back
+        takes 50 min
+        sets primary = old_server
+
+The report says when to call the work off:
+
+    Step 1: Move to the new server (line 4)
+      Reversible
+      Begin by 23:30 (40 min for the step, 50 min to roll back)
+      If it fails: primary = old_server or new_server (uncertain)
+        The rollback restores: primary = old_server
+
+    If every step succeeds: primary = new_server
+    Time needed: 90 min of 120. Start by 23:30.
+
+**A step's latest time** is the window's close, less the step's own time and what it keeps in hand for after it ends. If that's before the window opens, the report says "No time to begin".
+
+- A reversible step that comes before any announcement keeps time **to roll back**. That's the longer of its two rollbacks: after it fails, or when it succeeds and is backed out.
+- Every other step, including the announcing one, keeps time **to go on**. That's the next step's own time plus what the next step keeps, or 0 for the last step.
+
+So a step's latest time can be later than the next one's: there's still time to do it and roll back, but not to go on. To get all of the work done, go by "Start by".
+
+**A late step.** Suppose that step 1 begins as the window opens, and each step takes its full time, with no pauses. A step that would then begin after its latest time is marked "OUT OF TIME", and fails the runbook, even after an announcement. Time never changes a step's verdict.
+
+**The time needed** is the shortest window in which no step is late. "Start by" is the close less that time, and is left out if the work doesn't fit.
+
+**With `--step`,** the time needed isn't printed. Each rollback action that the technician may get through ends with a running total, such as "Done 29 min after the failure."
 
 ## Limits
 
@@ -73,26 +112,33 @@ The checker only knows what the runbook says, and assumes that nothing else chan
 - A runbook needs no last line. One that was cut short is checked as far as it goes, and can pass.
 - Only the way back is judged, whatever state success leaves. A runbook can pass though it ends with service down, so read its "If every step succeeds" line.
 - A rollback action succeeds if its needs are met. Its own failure is never considered.
+- Clock changes are ignored. On a night when the clocks go forward, the window may be shorter than the checker thinks.
+- No time is kept for a rollback after an announcement. If the announcing step or a later one fails, its rollback may run past the window, even if the step is marked reversible.
 
 ## What's proved, and what's tested
 
 These are proved of any runbook, of any size. They're about the checker's findings, called the review. Turning those into text and an exit code is only tested, and so is the walk through a rollback that `--step` prints.
 
 - A step gets the verdict "reversible" exactly when it is, and a runbook passes exactly when it should, as those words are defined above (src/review.stet, against src/meaning.stet).
-- A step is named as a point of no return exactly when it isn't reversible, though the work could still be called off as it began. It's called announced exactly when that step or an earlier one has the announcement. So the first step that isn't reversible is always named, and a runbook only fails if some step is an unannounced point of no return, or has an unmet need or a check that can't pass (src/review.stet, src/promise.stet).
+- A step is named as a point of no return exactly when it isn't reversible, though the work could still be called off as it began. It's called announced exactly when that step or an earlier one has the announcement. So the first step that isn't reversible is always named, and a runbook only fails if some step is an unannounced point of no return, is late, or has an unmet need or a check that can't pass (src/review.stet, src/promise.stet).
 - Nobody is stranded without a warning. Take a reversible step, or any step before the first announcement in a runbook that passes. Whatever the uncertain facts really were, and whatever part of the step was done, the rollback runs to its end and restores every protected fact (src/promise.stet). This covers each night that gets as far as that step, passing the checks that can succeed and going ahead past any that can't.
 - A check never gives a fact a value that it couldn't have had. Even after one that can't succeed, the verdicts go by the values that the facts can really have, from their start and the `sets` lines (src/state.stet, src/promise.stet).
 - No state is left out. However a step fails, the review has each protected fact's real value as the rollback begins, and again where it gets stuck or ends. The same goes for backing out after a step, and for the end of the runbook (src/review.stet, against src/runs.stet).
 - If a rollback can get stuck, the review has that action and its need, and the line that gave the fact its value is among those blamed. So is the line that keeps a protected fact from being restored (src/review.stet). A check that only confirms a certain value, or can't succeed, leaves the fact's origins alone (src/state.stet), so the line that removed something is blamed whatever was checked since (src/promise.stet).
+- Each step's latest time, what it keeps time for, how late it is, the time needed and the time to start by are exactly what the rules above give, on either side of midnight (src/review.stet, src/punctual.stet, against src/meaning.stet).
+- The window doesn't close on someone who begins a step by its time and never pauses, if nothing takes longer than written. Where it says "to roll back", the step is reversible, and either rollback is over by the close. Where it says "to go on", the next step can begin by its own time. From an announcement on, the rest of the work is over by the close if nothing fails (src/punctual.stet).
+- No step's time is too early. Begun any later, it may not leave time for what it keeps time for: one of its rollbacks, the next step's latest time, or the end of the work (src/punctual.stet).
 
-One thing is proved of reading the file:
+Two things are proved of reading the file:
 
 - No line is skipped. If a file is accepted, each line that isn't blank or a comment is somewhere in the runbook that's reviewed (src/parse.stet, against src/accounted.stet). That the line is read rightly and put under the right step is only tested. For `atomic` and `point of no return`, the proof only shows that some step has that mark.
+- If a runbook with a window is accepted, every step and rollback action has a time (src/parse.stet).
 
 The rest is only tested, mostly on random runbooks of up to eight facts and six steps, with their lines in any order and layout (src/drafts.tests):
 
 - That a good runbook is accepted, and each line reaches the step or action that it's under, with the meaning that its author gave it, whatever odd spaces or invisible characters its equation has. That a line with a wrong word, equation, place, indentation or character, or a repeated value, is refused, and that the earliest such line is named.
+- That a missing `takes` is reported at the first title without one, and that a `takes` with no window is refused.
 - That a title is refused exactly when it has a clause, however that's typed (src/titles.tests).
-- That the review lists nothing that can't happen, says "is" or "may be" rightly, and blames the right lines for a step's own unmet need. These are compared with a model that acts out every run of over a thousand runbooks. On the same runbooks, leaving out the checks that only confirm a certain value changes nothing in the report or in `--step`. Leaving out those that can't succeed only takes their unmet needs out of the review, so they're never blamed for a value.
-- The text. Every word of the report and of `--step`, and the exit codes 0 and 1, are compared with what the model's runs call for. The messages for mistakes and the exit code 2 have examples.
+- That the review lists nothing that can't happen, says "is" or "may be" rightly, and blames the right lines for a step's own unmet need. These are compared with a model that acts out every run of over two thousand runbooks. On the same runbooks, leaving out the checks that only confirm a certain value changes nothing in the report or in `--step`. Leaving out those that can't succeed only takes their unmet needs out of the review, so they're never blamed for a value.
+- The text. Every word of the report and of `--step`, with its running totals, and the exit codes 0 and 1, are compared with what the model's runs call for. The messages for mistakes and the exit code 2 have examples.
 - That the checker ends and doesn't crash, which the proofs take for granted. Its time grows with the square of the number of steps, and 2,000 take a second or two. A very long report takes longer, and has to fit in memory: if each of 2,000 undos may get stuck, it's 750 MB, and takes about ten seconds and 3 GB.
