@@ -1,5 +1,8 @@
 # Notes
 
+## Open question
+- Should `--short` shorten a repeated dead end even when it has something new to say? The ticket shortens every repeat, but in examples/router.runbook, "as in step 2" would then tell me that step 3 leaves `firmware = v1`, when it may be `corrupt`. That breaks rule 4, and hiding a new line to blame breaks rule 5. So for now, those repeats are printed in full.
+
 ## Rules that must always hold
 1. If a step is marked reversible, I can get back from it: whatever part of it was done, every rollback action has what it needs, and every protected fact ends as it started. That holds even after a check that can't succeed.
 2. If I can always get back from a step, it is marked reversible. There are no false alarms, even after a check that can't succeed.
@@ -13,6 +16,8 @@
 10. If I begin a step by its printed time, never pause, and nothing takes longer than written, the window doesn't close on me. Where it says "to roll back", I can restore service however the step ends. After an announcement, I can finish if nothing fails.
 11. No printed time is earlier than README.md's rules for the window require.
 12. A runbook with no window is never judged by time, and its report says nothing of time.
+13. When I read "as in step N", I find that dead end printed in full under step N, earlier in the same report.
+14. `--short` never changes a verdict, a time, the summary or the exit code.
 
 ## Other rules that a user would notice
 - A failed atomic step has made none of its changes. It's still only reversible if it can also be backed out after it has succeeded.
@@ -32,7 +37,8 @@
 - Before a clause's keyword in a title, a letter or a decimal digit of any alphabet counts as one. Anything else, such as `_`, `-` or an accent that Unicode can't join to its letter, doesn't, so that title is refused.
 - In an equation, a `#` that touches a word is part of that word.
 - A `fact`, `needs` or `leaves` line that gives one value twice, as a person sees it, is refused, and the first value to be repeated is named. The same value on two lines is fine.
-- Each place where a rollback may get stuck lists every protected fact.
+- Each dead end that's printed in full lists every protected fact.
+- With `--short`, a dead end refers to the first place where it was printed in full with every line that's now to blame, and every value that the customer may now be left with. That place may list more of either, or in another order. If no one place has them all, it's printed in full again.
 - The words of a `window` or a `takes` line are parted by plain spaces and tabs, and its numbers have only the digits 0 to 9. `takes 05 min` is fine, but `takes 5min`, `takes +5 min` and `window 1:00 to 2:00` are mistakes.
 - A `window` that comes after a step doesn't count, so a `takes` above it is the first mistake.
 - Times taken are always printed in minutes. The time needed may be 0, or more than a day, though no window is.
