@@ -10,6 +10,7 @@ import ./walkthrough { walkthrough }
 data Options {
   file: cli.FileOrDash,
   step: StepNumber?,  // walk through the rollback after step N fails
+  short: Bool,        // don't repeat the explanation of a dead end
 }
 
 type StepNumber = Int where it >= 1, "steps are numbered from 1"
@@ -40,7 +41,7 @@ fn main() -> u8 {
   found = review(book)
   output = match options.step {
     some(number) => "{walkthrough(book, number - 1)}\n{step_report(book, found, number - 1)}"
-    none => report(book, found)
+    none => report(book, found, is_short: options.short)
   }
 
   io.with_stdout(add => add(output)) catch e {

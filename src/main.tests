@@ -77,6 +77,24 @@ test "the command prints and exits as the model says, with or without --step" (s
   })
 }
 
+test "--short goes before or after the file, keeps the exit code, and does nothing to --step" (
+  seed: u64,
+) with scenarios {
+  draft = drafts.draw(seed)
+  night = Night(draft.book)
+  with_tool(() => {
+    write_file("night", draft.text())
+    stdout = expected_report(draft.book, night, is_short: true)
+    expected = CommandResult { exit_code: run_command("night").exit_code, stdout }
+    expect run_command("night --short") == expected
+    expect run_command("--short night") == expected
+    expect run_command("--short -", input: draft.text()) == expected
+    for number in 1..=draft.book.steps.size {
+      expect run_command("night --step {number} --short") == run_command("night --step {number}")
+    }
+  })
+}
+
 test "a stuck rollback blames the deletion, and not the check that confirmed it" with scenarios {
   with_tool(() => {
     write_file(

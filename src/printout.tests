@@ -49,7 +49,24 @@ fn unmet(facts: [Fact], need: Need, worlds: [World]) -> Text {
   "Line {need.line} needs {facts[need.fact].name} = {need.values.join(" or ")}, {blame(need, worlds)}"
 }
 
-fn endings(facts: [Fact], rollback: Rollback) -> List<Text> {
+// A dead end that was printed in full, and the worlds of the runs that were stuck there.
+data Told { step: Int, need: Need, stuck: List<World> }
+
+// What someone has read so far.
+data Reader { is_short: Bool, told: List<Told> = [] }
+
+// The step that they can look back at, and learn all that they need to about each of these worlds.
+fn Reader.look_back(self, facts: [Fact], need: Need, stuck: [World]) -> Int? {
+  if not @is_short { return none }
+  @told.first_where(
+    told => told.need == need and stuck.all(world => {
+      told.stuck.any(other => other[need.fact].line == world[need.fact].line)
+        and protected(facts).all(id => told.stuck.any(other => other[id].value == world[id].value))
+    })
+  )?.step
+}
+
+fn endings(facts: [Fact], rollback: Rollback, step: Int, edit reader: Reader) -> List<Text> {
   var lines = List<Text>(), subject = "The rollback"
   for action in rollback.plan {
     for need in action.needs {
@@ -57,9 +74,15 @@ fn endings(facts: [Fact], rollback: Rollback) -> List<Text> {
       if stuck.is_empty() { continue }
       arrivals = rollback.arrivals(need)
       verb = if stuck.size == arrivals.size { "gets" } else { "may get" }
-      lines.push("    {subject} {verb} stuck at \"{action.title}\".")
-      lines.push("      {unmet(facts, need, arrivals)}")
-      lines.push("      The customer is left with: {customer(facts, stuck)}")
+      if reader.look_back(facts, need, stuck) is some(earlier) {
+        lines.push("    {subject} {verb} stuck at \"{action.title}\", as in step {earlier}.")
+      } else {
+        lines.push("    {subject} {verb} stuck at \"{action.title}\".")
+        lines.push("      {unmet(facts, need, arrivals)}")
+        lines.push("      The customer is left with: {customer(facts, stuck)}")
+        reader.told.push(Told { step, need, stuck })
+      }
+
       subject = "Otherwise it"
     }
   }
@@ -114,7 +137,7 @@ fn times(night: Night, index: Int) -> List<Text> {
   if delay > 0 { [line, "  OUT OF TIME: it may begin {delay} min too late."] } else { [line] }
 }
 
-fn entry(book: Runbook, night: Night, index: Int) -> List<Text> {
+fn entry(book: Runbook, night: Night, index: Int, edit reader: Reader) -> List<Text> {
   facts = book.facts
   action = book.steps[index].action
   stage = night.stages[index]
@@ -126,10 +149,10 @@ fn entry(book: Runbook, night: Night, index: Int) -> List<Text> {
 
   lines.append(times(night, index))
   lines.push("  If it fails: {customer(facts, stage.failure.worlds)}")
-  lines.append(endings(facts, stage.failure))
+  lines.append(endings(facts, stage.failure, index + 1, edit reader))
   if not stage.back_out.works(facts) {
     lines.push("  If it succeeds and is backed out: {customer(facts, stage.back_out.worlds)}")
-    lines.append(endings(facts, stage.back_out))
+    lines.append(endings(facts, stage.back_out, index + 1, edit reader))
   }
 
   lines + [""]
@@ -158,10 +181,10 @@ fn summary(book: Runbook, night: Night) -> List<Text> {
   lines
 }
 
-pub fn expected_report(book: Runbook, night: Night) -> Text {
-  var lines = List<Text>()
+pub fn expected_report(book: Runbook, night: Night, is_short: Bool = false) -> Text {
+  var lines = List<Text>(), reader = Reader { is_short }
   if book.title is some(title) { lines = [title, ""] }
-  for index in 0..book.steps.size { lines.append(entry(book, night, index)) }
+  for index in 0..book.steps.size { lines.append(entry(book, night, index, edit reader)) }
   lines.push("If every step succeeds: {customer(book.facts, night.finish)}")
   if night.clock is some(clock) {
     needed = night.shortest_window()
@@ -215,7 +238,8 @@ pub fn expected_step(book: Runbook, night: Night, index: Int) -> Text {
     }
   }
 
-  (lines + [""] + entry(book, night, index) + summary(book, night) + [""]).join("\n")
+  var reader = Reader { is_short: false }
+  (lines + [""] + entry(book, night, index, edit reader) + summary(book, night) + [""]).join("\n")
 }
 
 // Returns all that was printed.
@@ -226,6 +250,9 @@ fn expect_printout(seed: u64) -> Text {
   found = review(book)
   var printed = report(book, found)
   expect printed == expected_report(draft.book, night)
+  short = report(book, found, is_short: true)
+  expect short == expected_report(draft.book, night, is_short: true)
+  printed.add(short)
   for index in 0..book.steps.size {
     one_step = "{walkthrough(book, index)}\n{step_report(book, found, index)}"
     expect one_step == expected_step(draft.book, night, index)
@@ -269,6 +296,8 @@ const rare_phrases: List<Text> = [
   "begin 1 min too late",
   "Start by",
   "min after the failure.",
+  "as in step 1.\n    Otherwise it",
+  "as in step 5.",
 ]
 
 test "it does for two thousand runbooks, which between them print every kind of line" {

@@ -1,5 +1,6 @@
 // Writes a review for a person to read.
 
+import ./dead_ends { DeadEnds }
 import ./review { Review, StepReview, Verdict }
 import ./rollback { Outcome }
 import ./runbook { Fact, Runbook, Step, Window }
@@ -19,10 +20,11 @@ table kept_for(purpose: Purpose) -> Str {
   :go_on     => "to go on"
 }
 
-pub fn report(book: Runbook, found: Review) -> Text {
+pub fn report(book: Runbook, found: Review, is_short: Bool = false) -> Text {
   var out = ""
+  var explained: DeadEnds? = if is_short { DeadEnds() } else { none }
   if book.title is some(title) { out.add("{title}\n\n") }
-  for index in 0..book.steps.size { out.add(step_entry(book, found, index)) }
+  for index in 0..book.steps.size { out.add(step_entry(book, found, index, edit explained)) }
   out.add("If every step succeeds: {wording.readings(book.facts, found.finish)}\n")
   if found.schedule is some(times) { add_time_needed(edit out, times) }
   out.add("\n")
@@ -35,16 +37,18 @@ fn add_time_needed(edit out: Text, times: Schedule) {
   out.add("\n")
 }
 
-// The same, with just one step's entry.
+// The same, with just one step's entry, which is never shortened.
 pub fn step_report(book: Runbook, found: Review, index: Size) -> Text {
-  step_entry(book, found, index) + summary(book, found)
+  var explained: DeadEnds? = none
+  step_entry(book, found, index, edit explained) + summary(book, found)
 }
 
-fn step_entry(book: Runbook, found: Review, index: Size) -> Text {
+// If `explained` is none, every dead end is printed in full.
+fn step_entry(book: Runbook, found: Review, index: Size, edit explained: DeadEnds?) -> Text {
   var out = ""
   add_heading(edit out, book.facts, index + 1, book.steps[index], found.steps[index])
   if found.schedule is some(times) { add_times(edit out, times.window, times.slots[index]) }
-  add_outcomes(edit out, book.facts, found.steps[index])
+  add_outcomes(edit out, book.facts, index + 1, found.steps[index], edit explained)
   out + "\n"
 }
 
@@ -74,21 +78,40 @@ fn add_times(edit out: Text, window: Window, slot: Slot) {
   }
 }
 
-fn add_outcomes(edit out: Text, facts: [Fact], found: StepReview) {
+fn add_outcomes(
+  edit out: Text,
+  facts: [Fact],
+  number: Int,
+  found: StepReview,
+  edit explained: DeadEnds?,
+) {
   out.add("  If it fails: {wording.readings(facts, found.failure.before)}\n")
-  add_endings(edit out, facts, found.failure)
+  add_endings(edit out, facts, number, found.failure, edit explained)
   if not found.back_out.restores_service() {
     out.add("  If it succeeds and is backed out: ")
     out.add("{wording.readings(facts, found.back_out.before)}\n")
-    add_endings(edit out, facts, found.back_out)
+    add_endings(edit out, facts, number, found.back_out, edit explained)
   }
 }
 
 // Lists every way in which a rollback can end.
-fn add_endings(edit out: Text, facts: [Fact], outcome: Outcome) {
+fn add_endings(
+  edit out: Text,
+  facts: [Fact],
+  number: Int,
+  outcome: Outcome,
+  edit explained: DeadEnds?,
+) {
   for index, stop in outcome.stops {
     verb = if stop.unmet.is_certain { "gets" } else { "may get" }
-    out.add("    {subject(index)} {verb} stuck at \"{stop.action_title}\".\n")
+    out.add("    {subject(index)} {verb} stuck at \"{stop.action_title}\"")
+    if edit explained is some(dead_ends)
+        and dead_ends.refer_or_record(stop, number) is some(earlier) {
+      out.add(", as in step {earlier}.\n")
+      continue
+    }
+
+    out.add(".\n")
     out.add("      {wording.unmet_need(facts, stop.unmet)}\n")
     out.add("      The customer is left with: {wording.readings(facts, stop.customer)}\n")
   }
