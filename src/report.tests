@@ -1,5 +1,8 @@
+import ./drafts
 import ./parse { parse }
 import ./review { review }
+
+const router: [u8] = embed "../examples/router.runbook"
 
 fn report_on(text: Str) -> Text {
   book = parse(text)
@@ -81,4 +84,88 @@ test "what a failure leaves behind is blamed on the failure" {
 test "a value that a check found is blamed on the check" {
   expect report_on("protect a = x\nfact b = y or z\nstep S\n  checks b = y\nstep T\n  needs b = z")
     .contains("Line 6 needs b = z, but it is y (checked by step 1, line 4).")
+}
+
+fn short_report_on(text: Str) -> Text {
+  book = parse(text)
+  report(book, review(book), is_short: true)
+}
+
+test "a short report doesn't hide a worse state behind an earlier step" {
+  expect short_report_on(router.utf8_lossy()).contains("""
+      If it fails: internet = down, firmware = v1 or v2 or corrupt (uncertain)
+        The rollback gets stuck at "Boot the old image".
+          Line 12 needs old_image = present, but it is deleted (set by step 2, line 17).
+          The customer is left with: internet = down, firmware = v1 or v2 or corrupt (uncertain)
+      If it succeeds and is backed out: internet = down, firmware = v2
+        The rollback gets stuck at "Boot the old image", as in step 3.
+
+    Step 4
+    """)
+}
+
+test "a short report names the second line to remove something" {
+  expect short_report_on("""
+    protect service = up
+    fact image = present
+    step Delete
+      sets image = deleted
+      undo Boot
+        needs image = present
+    step Put it back
+      sets image = present
+    step Delete again
+      sets image = deleted
+    """)
+    .contains("""
+        If it fails: service = up
+          The rollback may get stuck at "Boot".
+            Line 6 needs image = present, but it may be deleted (set by step 3, line 10).
+            The customer is left with: service = up
+          Otherwise it restores: service = up
+        If it succeeds and is backed out: service = up
+          The rollback gets stuck at "Boot", as in step 3.
+
+      If every step succeeds
+      """)
+}
+
+// Reads a short report beside the full one, going by their text alone. Returns how many dead ends
+// were shortened, and how many were printed in full again.
+fn expect_only_references_differ(seed: u64) -> (Int, Int) {
+  text = drafts.draw(seed).text()
+  full_report = report_on(text)
+  short_report = short_report_on(text)
+  full = full_report.lines()
+  var at = 0, step = 0, shortened = 0, repeated = 0, in_full = List<(Text, Int)>()
+  for line in short_report.lines() {
+    if line.starts_with("Step ") { step += 1 }
+    (start, reference) = line.cut_text(", as in step ")
+    if reference is some(number) {
+      expect full[at] == "{start}."
+      expect in_full.any(((need, under)) => need == need_in(full[at + 1]) and "{under}." == number)
+      shortened += 1
+      at += 3
+      continue
+    }
+
+    expect line == full[at]
+    at += 1
+    if line.contains(" stuck at ") {
+      if in_full.any(((need, _)) => need == need_in(full[at])) { repeated += 1 }
+      in_full.push((need_in(full[at]), step))
+    }
+  }
+
+  expect at == full.size
+  (shortened, repeated)
+}
+
+// Such as "Line 8 needs image = present".
+fn need_in(line: Str) -> Text { line.cut_text(", but ").0 }
+
+test "each reference leads to its dead end in full, and the rest of a short report is the same" {
+  set_time_limit(120s)
+  counts = List.filled_by(2000, seed => expect_only_references_differ(u64(seed)))
+  expect counts.count(((shortened, repeated)) => shortened > 0 and repeated > 0) >= 200
 }
