@@ -2,31 +2,58 @@
 // dead end is a `needs` line at which a rollback may get stuck.
 
 import ./rollback { Stop }
+import ./runbook { FactId }
 
-// For each `needs` line, the places where it was printed in full, in the report's order.
-pub type DeadEnds { by_line: Map<Int, List<Explanation>> }
+// One thing that a stop says when it's printed in full. The same dead end can come up with another
+// line to blame, or with the customer in another state, and a reference mustn't hide either of
+// those (rules 4 and 5 in NOTES.md).
+type Detail =
+  | stuck(need_line: Int)
+  | blames(need_line: Int, line: Int)
+  | leaves(need_line: Int, fact: FactId, value: Text)
 
-data Explanation { step_number: Int, stop: Stop }
+fn details_of(stop: Stop) -> Set<Detail> {
+  need_line = stop.unmet.need.line
+  var details = Set.of([Detail.stuck(need_line)])
+  for held in stop.unmet.culprits { details.add(:blames(need_line, held.line)) }
+  for reading in stop.customer {
+    for value in reading.values { details.add(:leaves(need_line, reading.fact, value)) }
+  }
 
-pub fn DeadEnds.new() -> DeadEnds { DeadEnds { by_line: Map() } }
+  details
+}
+
+// A stop that was printed in full.
+data Explanation { step_number: Int, details: Set<Detail> }
+
+pub type DeadEnds {
+  // In the report's order.
+  explanations: List<Explanation> = [],
+  // The positions of those that have each detail. Searching all of a dead end's explanations would
+  // make the time grow with the cube of the number of steps, if each step leaves a new state.
+  positions: Map<Detail, List<Size>> = Map(),
+}
+
+pub fn DeadEnds.new() -> DeadEnds { DeadEnds {} }
 
 // Returns the number of the first step that explained this stop. If none has, the caller has to
 // print it in full, since it's recorded as explained under `step_number`.
 pub fn DeadEnds.refer_or_record(edit self, stop: Stop, step_number: Int) -> Int? {
-  edit places = @by_line.get_or_insert(stop.unmet.need.line, [])
-  if places.first_where(place => has_details_of(place.stop, stop)) is some(place) {
-    return place.step_number
+  details = details_of(stop)
+  if @first_with(details) is some(at) { return @explanations[at].step_number }
+
+  for detail in details {
+    @positions.get_or_insert(detail, []).push(@explanations.size)
   }
 
-  places.push(Explanation { step_number, stop })
+  @explanations.push(Explanation { step_number, details })
   none
 }
 
-// The same dead end can come up with another line to blame, or with the customer in another state.
-// Referring to the earlier stop would then hide that (rules 4 and 5 in NOTES.md).
-fn has_details_of(earlier: Stop, later: Stop) -> Bool {
-  later.unmet.culprits.all(held => earlier.unmet.culprits.any(blamed => blamed.line == held.line))
-    and later.customer.all(reading => earlier.customer.any(shown => {
-      shown.fact == reading.fact and reading.values.all(value => shown.values.has(value))
-    }))
+// The position of the first explanation that has all of these details.
+fn DeadEnds.first_with(self, details: Set<Detail>) -> Size? {
+  rarest = details.keys().min_by(detail => @positions.get(detail)?.size else 0)
+    else panic("every stop has a detail")
+  candidates = try @positions.get(rarest)
+  candidates.first_where(at => @explanations[at].details.has_all(details))
 }
