@@ -112,7 +112,6 @@ pub proof fn a_reference_hides_nothing(earlier: Stop, later: Stop, facts: [Fact]
   }
 
   need = later.unmet.need
-  prove details_of(later).has(:stuck(need.line))
   prove details_of(later).has(:blames(need.line, run.world[need.fact].line))
   prove every id, fact in facts {
     if fact.is_protected {

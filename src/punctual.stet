@@ -51,6 +51,7 @@ pub proof fn there_is_time_to_roll_back(
   if is_no_slower(spent, after_failure) {
     adds_up(spent, after_failure)
   } else {
+    // The step succeeded, and is being backed out.
     adds_up(spent, undo_actions(book.steps[..index + 1]))
   }
 }
