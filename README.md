@@ -6,6 +6,7 @@ Checks that a maintenance runbook has a way back. It considers failure at every 
     out/runbook examples/database.runbook           # passes
     out/runbook examples/router.runbook             # has an unannounced point of no return
     out/runbook examples/router.runbook --step 2    # walks through one failure's rollback
+    out/runbook examples/router.runbook --short     # doesn't repeat a dead end's explanation
     out/runbook examples/window.runbook             # fits the work into a window
 
 It exits with 0 if the runbook passes, 1 if it fails, and 2 if it couldn't be read or the report couldn't be written. For standard input, name the file `-`.
@@ -35,6 +36,16 @@ The second step deletes what the first one's undo needs, so the report includes:
         Otherwise it restores: internet = up
 
 To mend it, give step 2 an undo that puts the image back, or add the line `point of no return` to it.
+
+## A shorter report
+
+A dead end is a rollback action's `needs` line at which a rollback gets stuck, or may. With `--short`, before or after the file, it's printed in full the first time. When it comes up again, its three lines become one, which names the step to look under:
+
+    The rollback gets stuck at "Boot the old image", as in step 2.
+
+It's printed in full again if looking back would miss something: another line to blame, or another value that the customer may be left with. In examples/router.runbook, step 3 comes to the same dead end as step 2, but may leave the firmware corrupt, so it says so. A step can then have a dead end in full twice, once for each of its rollbacks, and a reference to that step may mean either.
+
+Two `needs` lines are two dead ends, whatever their actions are called. The rest of the report and the exit code are the same. With `--step`, `--short` changes nothing.
 
 ## The language
 
@@ -129,6 +140,8 @@ These are proved of any runbook, of any size. They're about the checker's findin
 - The window doesn't close on someone who begins a step by its time and never pauses, if nothing takes longer than written. Where it says "to roll back", the step is reversible, and either rollback is over by the close. Where it says "to go on", the next step can begin by its own time. From an announcement on, the rest of the work is over by the close if nothing fails (src/punctual.stet).
 - No step's time is too early. Begun any later, it may not leave time for what it keeps time for: one of its rollbacks, the next step's latest time, or the end of the work (src/punctual.stet).
 
+Of `--short`, the choice to refer back is proved. A dead end refers to the first place recorded with the same `needs` line, all of its lines to blame and all of its values for the customer, and is itself recorded exactly when there's none. So someone who is stuck finds their real state there, and the line that's really to blame (src/dead_ends.stet). That each recorded place is printed in full under its step, and that the rest of the report and the exit code don't change, is only tested.
+
 Two things are proved of reading the file:
 
 - No line is skipped. If a file is accepted, each line that isn't blank or a comment is somewhere in the runbook that's reviewed (src/parse.stet, against src/accounted.stet). That the line is read rightly and put under the right step is only tested. For `atomic` and `point of no return`, the proof only shows that some step has that mark.
@@ -140,5 +153,5 @@ The rest is only tested, mostly on random runbooks of up to eight facts and six 
 - That a missing `takes` is reported at the first title without one, and that a `takes` with no window is refused.
 - That a title is refused exactly when it has a clause, however that's typed (src/titles.tests).
 - That the review lists nothing that can't happen, says "is" or "may be" rightly, and blames the right lines for a step's own unmet need. These are compared with a model that acts out every run of over two thousand runbooks. On the same runbooks, leaving out the checks that only confirm a certain value changes nothing in the report or in `--step`. Leaving out those that can't succeed only takes their unmet needs out of the review, so they're never blamed for a value.
-- The text. Every word of the report and of `--step`, with its running totals, and the exit codes 0 and 1, are compared with what the model's runs call for. The messages for mistakes and the exit code 2 have examples.
-- That the checker ends and doesn't crash, which the proofs take for granted. Its time grows with the square of the number of steps, and 2,000 take a second or two. A very long report takes longer, and has to fit in memory: if each of 2,000 undos may get stuck, it's 750 MB, and takes about ten seconds and 3 GB.
+- The text. Every word of the report, with and without `--short`, and of `--step`, with its running totals, and the exit codes 0 and 1, are compared with what the model's runs call for. The messages for mistakes and the exit code 2 have examples.
+- That the checker ends and doesn't crash, which the proofs take for granted. Its time grows with the square of the number of steps, and 2,000 take a second or two. A very long report takes longer, and has to fit in memory: if each of 2,000 undos may get stuck, it's 750 MB, and takes about ten seconds and 3 GB. `--short` can take two or three times as long. At worst its time grows with the cube, if every undo may get stuck and every step leaves the customer in a new combination of the same few values: 500 such steps take about ten seconds.
