@@ -34,3 +34,47 @@ Each of these was tried, and could be what you want. The likeliest to hurt someo
 6. **A `#` that touches a word is part of it.** `sets service = up#restored` and `sets image = #todo` are read as values, though NOTES.md calls a comment there a mistake. The alternative is to refuse `#` in an equation, and with it values such as `build#12`.
 7. **A value can be repeated on one line.** `leaves a = y or y` is accepted, and its line is blamed twice. If the second `y` was a slip for another value, that failure goes unchecked. The alternative is to refuse it.
 8. **A report can be too big to hold.** Every place where a rollback may get stuck lists every protected fact. With 200 steps, each with its own protected fact and its own doubtful undo, that's 126 MB of text and 1 GB of memory, and doubling the steps multiplies both by eight. The alternative is to list only the facts that differ from the start.
+
+## 2027-01-07: a second review, after the window and `--short`
+
+Tried on the built program: 6,000 random runbooks against a new model that acts out every run. It agreed on each verdict, state, blamed line, time, reference, running total and exit code. Also tried: times at their limits and around midnight, odd characters and line endings, titles and comments that look like clauses, repeated and wrong options, links, pipes, a full output, the report piped back in, 5,000 damaged or cut copies of the examples, and long runbooks of seven shapes.
+
+### Bugs
+
+None found.
+
+### For the owner to decide
+
+Each of these was tried, and could be what you want. The likeliest to hurt someone come first.
+
+1. **"As in step N" can lead the reader to the wrong state.** Run this with `--short`:
+
+       protect service = up
+       protect data = intact
+       fact image = present
+       step Stop
+         sets service = down
+         undo Boot
+           needs image = present
+           sets service = up
+       step Delete the image
+         point of no return
+         sets image = deleted
+       step Reformat
+         atomic
+         sets data = erased
+         leaves service = degraded
+       step Install
+         atomic
+         sets service = up
+
+   If step 4 fails, the rollback gets stuck "as in step 3". Step 3 has that dead end in full twice. The first leaves the customer with `data = intact`, and the second, which is the one meant, with `data = erased`. The reader has to work out which from step 4's "If it fails" line. README.md admits this. In the random runbooks, 502 of 13,956 references meant the second of two. The alternative is to say which rollback is meant, or to print such a dead end in full.
+2. **A title that's nearly a clause passes unchecked.** Let a later step delete the image. With `undo needs: image = present`, `undo needs old image = present` or `undo needs image != deleted`, the runbook passes with every step reversible. On lines of their own, those needs would be refused. This follows your definition of a clause. The alternative is to refuse a title that has one of the keywords anywhere before an `=`.
+3. **A reference can make a certain loss look uncertain.** In examples/router.runbook with `--short`, step 4's failure certainly leaves `firmware = v2`. It refers to step 3, which says "v1 or v2 or corrupt (uncertain)". NOTES.md allows this. The alternative is to refer back only when the lines are the same, which shortens less. It bears on the open question in NOTES.md: that report already has its one dead end in full three times, where the ticket asks for once.
+4. **`--short` and `--step` don't save a runbook whose full report is too big.** For each N up to 400, declare `protect portN = old` and `fact cableN = good or worn`. Let step N change its port, with an undo that `needs cableN = good` and puts it back. The full report is 1 GB, which you accepted after the first review. But `--step 1` prints just 70 KB and still takes 5 GB of memory, as does `--short`. Doubling the steps from 200 multiplied that by eight. README.md gave no such limit. The alternative is to require that a small report needs little memory.
+
+These limits were tried again, and could still hurt. You've already accepted them, and README.md gives them.
+
+- In examples/window.runbook, step 3 says "Begin by 00:50". If it then fails at 01:00, its rollback ends 55 minutes after the window closes. Without its last line, the step is even marked reversible.
+- A step of 170 minutes passes in `window 00:30 to 03:30`, which has only 120 on a night when the clocks go forward.
+- The first 15 lines of examples/router.runbook pass, though they're cut short and end with `internet = down`.
