@@ -128,19 +128,28 @@ The checker only knows what the runbook says, and assumes that nothing else chan
 
 ## What's proved, and what's tested
 
-These are proved of any runbook, of any size. They're about the checker's findings, called the review. Turning those into text and an exit code is only tested, and so is the walk through a rollback that `--step` prints.
+The proofs cover any runbook, of any size, within the limits above. They're about the checker's findings, called the review. Turning those into text and an exit code is only tested, and so is the walk through a rollback that `--step` prints.
+
+These are proved of the way back:
 
 - A step gets the verdict "reversible" exactly when it is, and a runbook passes exactly when it should, as those words are defined above (src/review.stet, against src/meaning.stet).
-- A step is named as a point of no return exactly when it isn't reversible, though the work could still be called off as it began. It's called announced exactly when that step or an earlier one has the announcement. So the first step that isn't reversible is always named, and a runbook only fails if some step is an unannounced point of no return, is late, or has an unmet need or a check that can't pass (src/review.stet, src/promise.stet).
-- Nobody is stranded without a warning. Take a reversible step, or any step before the first announcement in a runbook that passes. Whatever the uncertain facts really were, and whatever part of the step was done, the rollback runs to its end and restores every protected fact (src/promise.stet). This covers each night that gets as far as that step, passing the checks that can succeed and going ahead past any that can't.
-- A check never gives a fact a value that it couldn't have had. Even after one that can't succeed, the verdicts go by the values that the facts can really have, from their start and the `sets` lines (src/state.stet, src/promise.stet).
-- No state is left out. However a step fails, the review has each protected fact's real value as the rollback begins, and again where it gets stuck or ends. The same goes for backing out after a step, and for the end of the runbook (src/review.stet, against src/runs.stet).
-- If a rollback can get stuck, the review has that action and its need, and the line that gave the fact its value is among those blamed. So is the line that keeps a protected fact from being restored (src/review.stet). A check that only confirms a certain value, or can't succeed, leaves the fact's origins alone (src/state.stet), so the line that removed something is blamed whatever was checked since (src/promise.stet).
-- Each step's latest time, what it keeps time for, how late it is, the time needed and the time to start by are exactly what the rules above give, on either side of midnight (src/review.stet, src/punctual.stet, against src/meaning.stet).
-- The window doesn't close on someone who begins a step by its time and never pauses, if nothing takes longer than written. Where it says "to roll back", the step is reversible, and either rollback is over by the close. Where it says "to go on", the next step can begin by its own time. From an announcement on, the rest of the work is over by the close if nothing fails (src/punctual.stet).
-- No step's time is too early. Begun any later, it may not leave time for what it keeps time for: one of its rollbacks, the next step's latest time, or the end of the work (src/punctual.stet).
+- A step is named as a point of no return exactly when it isn't reversible, though the work could still be called off as it began. So the first step that isn't reversible is always named. It's called announced exactly when it or an earlier step has the announcement (src/review.stet, src/promise.stet).
+- A runbook only fails if some step is an unannounced point of no return, is late, or has an unmet need or a check that can't succeed (src/promise.stet).
+- Nobody is stranded without a warning. Take a reversible step, or any step before the first announcement in a runbook that passes. Whatever the uncertain facts really were, and whatever part of the step was done, the rollback runs to its end and restores every protected fact (src/promise.stet). This assumes that the technician never goes on past a failed check, except one that's reported as unable to succeed.
+- A check never gives a fact a value that it couldn't have had. Even after one that can't succeed, the verdicts go by the values that the facts can really have (src/state.stet, src/promise.stet).
+- No state is left out. However a step fails, each protected fact's real value is among those listed as the rollback begins, and again where it gets stuck or ends. The same goes for backing out after a step, and for the end of the runbook (src/review.stet, against src/runs.stet).
+- If a rollback can get stuck, the review has that action and its need. The line that gave the fact its value is among those blamed, and the same goes for a protected fact that isn't restored (src/review.stet). If a check settled an uncertain starting value, that check counts as the line. No other check does, so the line that removed something is blamed whatever was checked since (src/state.stet, src/promise.stet).
 
-Of `--short`, the choice to refer back is proved. A dead end refers to the first place recorded with the same `needs` line, all of its lines to blame and all of its values for the customer, and is itself recorded exactly when there's none. So someone who is stuck finds their real state there, and the line that's really to blame (src/dead_ends.stet). That each recorded place is printed in full under its step, and that the rest of the report and the exit code don't change, is only tested.
+These are proved of the window (src/review.stet and src/punctual.stet, against src/meaning.stet):
+
+- Each step's latest time, what it keeps time for, how late it is, the time needed and the time to start by are exactly what the rules above give, on either side of midnight.
+- Suppose that a step is begun by its time, nobody pauses, and nothing takes longer than written. Where it says "to roll back", the step is reversible, and either rollback is over by the close. Where it says "to go on", the next step can begin by its own time, but **a rollback may run past the close**. From an announcement on, the rest of the work is over by the close if nothing fails.
+- No step's time is too early. If it's begun any later and everything takes its full time, it runs out of the time that it keeps, whether to roll back or to go on.
+
+These are proved of `--short` (src/dead_ends.stet):
+
+- A dead end is shortened exactly when an earlier explanation of it has every line that's now to blame, and every value that the customer may now be left with. It's given the step number of the first such explanation.
+- So that explanation includes the customer's real state, and the line that's really to blame. It may also list values and lines that no longer apply. If its step explains the dead end twice, the proof covers just one of the two, and the report doesn't say which.
 
 Two things are proved of reading the file:
 
@@ -154,4 +163,13 @@ The rest is only tested, mostly on random runbooks of up to eight facts and six 
 - That a title is refused exactly when it has a clause, however that's typed (src/titles.tests).
 - That the review lists nothing that can't happen, says "is" or "may be" rightly, and blames the right lines for a step's own unmet need. These are compared with a model that acts out every run of over two thousand runbooks. On the same runbooks, leaving out the checks that only confirm a certain value changes nothing in the report or in `--step`. Leaving out those that can't succeed only takes their unmet needs out of the review, so they're never blamed for a value.
 - The text. Every word of the report, with and without `--short`, and of `--step`, with its running totals, and the exit codes 0 and 1, are compared with what the model's runs call for. The messages for mistakes and the exit code 2 have examples.
-- That the checker ends and doesn't crash, which the proofs take for granted. Its time grows with the square of the number of steps, and 2,000 take a second or two. A very long report takes longer, and has to fit in memory: if each of 2,000 undos may get stuck, it's 750 MB, and takes about ten seconds and 3 GB. `--short` can take two or three times as long. At worst its time grows with the cube, if every undo may get stuck and every step leaves the customer in a new combination of the same few values: 500 such steps take about ten seconds.
+- That each explanation which `--short` refers to is really printed in full under that step, and that the rest of the report and the exit code don't change.
+- That the checker ends and doesn't crash, which the proofs take for granted.
+
+## Time and memory
+
+With a few protected facts, the checker's time grows with the square of the number of steps, and 2,000 take a second or two. It needs more if every undo may get stuck:
+
+- The report has to fit in memory. For 2,000 such steps it's 750 MB, and takes about ten seconds and 3 GB. `--short` can take two or three times as long.
+- If every step also leaves the customer in a new combination of the same few values, the time for `--short` grows with the cube: 500 such steps take about ten seconds.
+- If every step also has a protected fact of its own, time and memory grow with the cube: 400 such steps take 5 GB or more, even with `--short` or `--step`.
