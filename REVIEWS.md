@@ -78,3 +78,40 @@ These limits were tried again, and could still hurt. You've already accepted the
 - In examples/window.runbook, step 3 says "Begin by 00:50". If it then fails at 01:00, its rollback ends 55 minutes after the window closes. Without its last line, the step is even marked reversible.
 - A step of 170 minutes passes in `window 00:30 to 03:30`, which has only 120 on a night when the clocks go forward.
 - The first 15 lines of examples/router.runbook pass, though they're cut short and end with `internet = down`.
+
+## 2027-01-07: a third review, where the second didn't look
+
+Tried on the release build:
+
+- The owner's 28 cases, and hand-written runbooks with an author's ordinary slips.
+- 2,000 random runbooks of 10 to 60 steps, each changed in ways whose effect is known: facts reordered, undos split in two, later steps dropped, and the window moved, cut to the time needed, or to a minute less. `--step` and the `stet build` program agreed with each full report.
+- Every character that Unicode 14 assigns beyond ASCII, before a keyword in a title, and both encodings of each one that can be decomposed. Also a byte order mark, UTF-16 and Latin-1.
+- Odd file names, a file replaced while in use, slow and non-blocking pipes, a terminal that hangs up, signals, and a limit on the output file's size.
+- Wide runbooks: 50,000 facts in one step, long lists of values, a title of 8 MB, and a report of 4.4 GB, which came out at its full length.
+
+### Bugs
+
+None found.
+
+### For the owner to decide
+
+Each of these was tried, and could be what you want. The likeliest to hurt someone come first. Numbers 2 to 6 each start from this runbook, which passes:
+
+    protect service = up
+    fact image = present
+    fact config = saved
+    step Stop
+      sets service = down
+      undo Boot
+        needs image = present
+        needs config = saved
+        sets service = up
+
+1. **The last time to call the work off isn't printed before a point of no return.** In examples/window.runbook, step 2 is done by 23:45, and step 3 says "Begin by 00:50". A technician who waits until 00:50 for a go-ahead, and then calls it off, restores service at 01:45, though they never began the announced step. They had to decide by 00:05. Rule 10 assumes no pauses, but README.md also says "The report says when to call the work off". The alternative is to print that time too.
+2. **The order of an action's lines is ignored without warning.** Put `sets image = deleted` directly under `undo Boot`. Read from the top, the undo deletes the image and then needs it, but the runbook passes. Likewise, a step with `sets backup = empty` and then `checks backup = good` passes if the backup was good before. README.md says that a step's needs and checks are judged as it begins, and doesn't spell that out for a rollback action. The alternative is to refuse a `needs` or `checks` below a `sets` of the same fact in one action.
+3. **"As in step N" doesn't say which need is meant.** Declare `image = present or missing` and `config = saved or lost`, and add a step that `checks image = present`. With `--short`, backing out of it says `may get stuck at "Boot", as in step 1`. Step 1 has two dead ends at "Boot". The first is about the image, which has just been verified, and the one meant is about the config. Unlike the second review's case, the customer's state doesn't tell them apart. This is the ticket's wording. The alternative is to add the `needs` line's number.
+4. **A reference can hide a value that's to blame.** Declare `image = present or old or missing`, and give step 1 an `on failure Read the log` that `needs image = present or old`. After a failure, "Boot" is explained with "it may be old". Backing out, the full report says that it may be old or missing, but `--short` says "as in step 1". NOTES.md allows this, since one line gives both values. The alternative is to print it in full for a new value too.
+5. **One certain dead end hides every later one.** Add an announced step that `sets image = deleted`, and then a step that `sets config = erased`. The runbook passes, and neither the report nor `--step 3` says that "Boot" needs the config. A technician who fetches the image again is still stuck. README.md stops a rollback at its first unmet need, though rule 5 reads as if each is told. The alternative is to list the later needs that are gone too.
+6. **Something that's deleted twice is blamed on the second deletion alone.** Before "Stop", add two steps that each have `sets image = deleted`. The report blames step 2, and never step 1, which removed the image. Take step 2 out, and the runbook still fails. Rule 5 asks for the line that removed it, but both lines do have to be mended. The alternative is to name both.
+7. **A file that isn't UTF-8 is refused with no line.** One Latin-1 `é` in a comment gives just "it isn't UTF-8 text", even if line 1 has another mistake. The alternative is to name the line, as for a control character.
+8. **Long lists of values are slower than README.md suggests.** Let each of 2,000 undos need any of one fact's values. With 2 values that takes half a second, with 20 it takes 2 s, and with 100 it takes 37 s, though no rollback gets stuck. A person is unlikely to write that. The alternative is to give it as a limit.
