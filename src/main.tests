@@ -1486,3 +1486,94 @@ test "--short doesn't shorten --step" with scenarios {
     }
   })
 }
+
+test "an undo that deletes what it then needs is refused" with scenarios {
+  with_tool(() => {
+    write_file(
+      "night",
+      """
+        protect service = up
+        fact image = present
+        fact config = saved
+        step Stop
+          sets service = down
+          undo Boot
+            sets image = deleted
+            needs image = present
+            needs config = saved
+            sets service = up
+        """,
+    )
+
+    expect run_command("night") == CommandResult {
+      exit_code: 2,
+      stderr: "night:8: this fact is already set by line 7: "
+        + "move this line above it, or into a later step or action\n",
+    }
+  })
+}
+
+test "a check below its step's change is refused, even with an undo between them" with scenarios {
+  with_tool(() => {
+    write_file(
+      "night",
+      """
+        protect service = up
+        fact backup = good
+
+        step Clear the staging area
+          sets backup = empty
+          undo Read the log
+            needs backup = good or empty
+          checks backup = good
+        """,
+    )
+
+    expect run_command("night") == CommandResult {
+      exit_code: 2,
+      stderr: "night:8: this fact is already set by line 5: "
+        + "move this line above it, or into a later step or action\n",
+    }
+  })
+}
+
+test "a need may be below a `leaves`, another fact's change or another action's" with scenarios {
+  with_tool(() => {
+    write_file(
+      "night",
+      """
+        protect service = up
+        fact image = present
+        fact lock = free
+
+        step Stop
+          needs lock = free
+          sets lock = held
+          sets service = down
+          leaves image = moved
+          needs image = present
+          undo Put the image back
+            sets image = present
+          undo Boot
+            sets service = up
+            needs image = present
+            needs lock = free or held
+            sets lock = free
+        """,
+    )
+
+    expect run_command("night") == CommandResult {
+      stdout: """
+        Step 1: Stop (line 5)
+          Reversible
+          If it fails: service = up or down (uncertain)
+            The rollback restores: service = up
+
+        If every step succeeds: service = down
+
+        PASSED. Reversible steps: 1 of 1.
+
+        """,
+    }
+  })
+}
