@@ -14,8 +14,9 @@ pub fn Draft.text(self) -> Text {
   @lines.map(line => "{line.indent}{line.text}").join(@line_ending)
 }
 
-pub fn draw(seed: u64) -> Draft {
-  var author = Author { rng: random.new(seed) }
+// A careless author may put a `needs` or a `checks` below a `sets` of its fact, which is a mistake.
+pub fn draw(seed: u64, is_careless: Bool = false) -> Draft {
+  var author = Author { rng: random.new(seed), is_careless }
   margin = author.one_of(["", "", "", " ", "\t"])
   author.declare(margin)
   for number in 1..=author.rng.between(1, 6) { author.step(margin, number) }
@@ -36,7 +37,12 @@ const fillers: List<Text> = ["", "#", "# A note.", "#step Old", "# sets link = O
 // The model acts out every combination of the uncertain facts' values.
 const max_uncertain_facts = 3
 
-type Author { rng: random.Rng, book: Runbook = Runbook {}, lines: List<DraftLine> = [] }
+type Author {
+  rng: random.Rng,
+  is_careless: Bool,
+  book: Runbook = Runbook {},
+  lines: List<DraftLine> = [],
+}
 
 fn Author.one_of(edit self, choices: [Text]) -> Text { choices[@rng.below(choices.size)] }
 fn Author.once_in(edit self, odds: Int) -> Bool { @rng.below(odds) == 0 }
@@ -147,19 +153,29 @@ fn Author.heading(edit self, place: Place, indent: Str, keyword: Str) -> Action 
 
 type Part = needs | sets | checks | leaves | undo | cleanup | is_atomic | is_announced | takes
 
-// Up to so many of each part, and one `takes` if there's a window, in any order.
-fn Author.parts(edit self, limits: [(Part, Int)]) -> List<Part> {
-  var parts = limits.flat_map(((part, limit)) => List.filled(@rng.below(limit + 1), part))
-  if @book.window is not none { parts.push(:takes) }
-  @rng.shuffle(edit parts)
+// Up to so many of each part, and one `takes` if there's a window, in any order that's allowed.
+// Each comes with a fact to be about.
+fn Author.parts(edit self, limits: [(Part, Int)]) -> List<(Part, FactId)> {
+  var kinds = limits.flat_map(((part, limit)) => List.filled(@rng.below(limit + 1), part))
+  if @book.window is not none { kinds.push(:takes) }
+  @rng.shuffle(edit kinds)
+  var parts = kinds.map(part => (part, @any_fact()))
+  if @is_careless { return parts }
+
+  // A `sets` changes places with the last line below it that needs or checks its fact.
+  for at in 0..parts.size {
+    (:sets, changed) = parts[at] else continue
+    last = parts.find_last_where(((part, fact)) => part is :needs | :checks and fact == changed)
+    if last is some(below) and below > at { parts.swap(at, below) }
+  }
+
   parts
 }
 
 fn Author.rollback_action(edit self, outer: Str, keyword: Str, step_number: Int) -> Action {
   var action = @heading(:step, outer, keyword)
   indent = @deeper(outer)
-  for part in @parts([(:needs, 2), (:sets, 3)]) {
-    fact = @any_fact()
+  for (part, fact) in @parts([(:needs, 2), (:sets, 3)]) {
     if part == :needs {
       action.needs.push(@clause(:rollback_action, indent, "needs", fact, 3))
     } else if part == :takes {
@@ -189,8 +205,7 @@ fn Author.step(edit self, margin: Str, number: Int) {
     (:is_announced, if @once_in(3) { 1 } else { 0 }),
   ])
 
-  for part in parts {
-    fact = @any_fact()
+  for (part, fact) in parts {
     match part {
       :needs => step.action.needs.push(@clause(:step, indent, "needs", fact, 3))
       :sets =>

@@ -2,7 +2,7 @@
 // are nested by their indentation, and then each is given its meaning.
 
 import unicode
-import ./accounted { action_has, is_blank_or_comment, is_timed, runbook_has, step_has }
+import ./accounted { action_has, is_blank_or_comment, is_in_order, is_timed, runbook_has, step_has }
 import ./runbook {
   Action, Assignment, Fact, FactId, Minutes, Need, Runbook, Source, Step, Takes, TimeOfDay, Window,
 }
@@ -29,6 +29,12 @@ pub fn parse(text: Str) -> Runbook {
   // With a window, no action's time is left out of account.
   claim if succeeds and result.window is not none {
     every step in result.steps { is_timed(step) }
+  }
+
+  // No action needs or checks something below its own change to it, so the review is right to
+  // judge those lines as the action begins.
+  claim if succeeds {
+    every step in result.steps { is_in_order(step) }
   }
 
   (lines, unreadable) = significant_lines(text)
