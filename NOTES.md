@@ -18,6 +18,7 @@
 12. A runbook with no window is never judged by time, and its report says nothing of time.
 13. When I read "as in step N", I find that dead end printed in full under step N, earlier in the same report.
 14. `--short` never changes a verdict, a time, the summary or the exit code.
+15. A runbook never passes if an action needs or checks something below its own change to it.
 
 ## Other rules that a user would notice
 - A failed atomic step has made none of its changes. It's still only reversible if it can also be backed out after it has succeeded.
@@ -28,6 +29,7 @@
 - A check is given as a value's origin only if it settles an uncertain fact. Otherwise each value keeps its origin wherever one is printed: a step's change, the start, or an earlier check.
 - If an action sets one fact several times, the last value stands, and a failed step may stop at any of them.
 - A step can check each fact only once.
+- A `needs` or `checks` line below a `sets` of its fact is refused for that, even if it's also a second check of the fact. A mistake in its own equation is reported first.
 - Facts that aren't protected needn't be restored.
 - An announcement on a step that is reversible is pointed out, but isn't an error.
 - If the way back is lost, regained and lost again, each loss is marked as a point of no return.

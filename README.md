@@ -72,6 +72,8 @@ A line belongs to the one that it's indented under. A line that begins with `#` 
 
 **Titles.** A title is the whole rest of its line, and a clause belongs on a line of its own. So the title of a `step`, an `undo` or an `on failure` is refused if it has a clause anywhere in it, as in `undo needs image = present`. Here a clause is `needs`, `sets`, `checks` or `leaves`, in lower case and with no letter or digit just before it, then spacing, then any one word, and then `=`, with or without spacing before it. Odd spaces and invisible characters count as they do in an equation. Other wording in a title is never checked: `undo Boot if the image is present` needs nothing, `step Sets image = deleted` sets nothing, and `undo Boot, which takes 5 min` gives no time. A `runbook` title may say anything.
 
+**The order of lines.** Needs and checks are judged as their step or rollback action begins, and a technician works from the top. So a `needs` or `checks` line is refused if it's anywhere below a `sets` of the same fact, whatever the values, when both are directly under the same step or the same rollback action. Move it above the `sets`, or into a later step or action. `leaves` doesn't count.
+
 **The rollback.** When a step fails, the technician runs its `on failure` actions, then its `undo` actions unless it's atomic, and then each earlier step's `undo` actions, latest step first. They're stuck at the first need that isn't met.
 
 **A check that can't succeed** is reported as an unmet need, and fails the runbook. It says nothing new about its fact, which keeps the values and origins that it had. The step is still reviewed as if it had gone ahead: its `sets` are made, and its other checks count as usual.

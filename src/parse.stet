@@ -17,6 +17,9 @@ type Block { head: Line, body: [Line], first_sibling: Line }
 
 type FactIds = Map<Text, FactId>
 
+// The line at which an action first sets each fact, among those of its lines that have been read.
+type FirstSets = Map<FactId, Int>
+
 pub fn parse(text: Str) -> Runbook {
   // No line is skipped: each one ends up in the runbook, or else the runbook is refused.
   claim if succeeds {
@@ -246,7 +249,7 @@ fn parse_step(block: Block, title: Str, number: Int, ids: FactIds, has_window: B
       and every line in block.body { step_has(result, line.number, line.text) }
   }
 
-  var step = Step { action: new_action(block.head, title) }
+  var step = Step { action: new_action(block.head, title) }, first_sets = FirstSets()
   all = blocks(block.body)
   for at, inner in all {
     invariant every done in all[..at] {
@@ -272,6 +275,7 @@ fn parse_step(block: Block, title: Str, number: Int, ids: FactIds, has_window: B
       step.is_announced = true
     } else if line.after("checks") is some(rest) {
       check = parse_assignment(line, rest, :check(number), ids)
+      refuse_if_set_above(line, check.fact, first_sets)
       if step.checks.any(earlier => earlier.fact == check.fact) {
         fail line.error("the step already checks this fact")
       }
@@ -281,7 +285,14 @@ fn parse_step(block: Block, title: Str, number: Int, ids: FactIds, has_window: B
       left = parse_assignments(line, rest, :failure(number), ids)
       refuse_repeats(line, left.map(change => change.value))
       step.leaves.append(left)
-    } else if not add_clause(edit step.action, line, :step(number), ids, has_window) {
+    } else if not add_clause(
+      edit step.action,
+      edit first_sets,
+      line,
+      :step(number),
+      ids,
+      has_window,
+    ) {
       fail line.error(
         "expected `needs`, `sets`, `checks`, `leaves`, `takes`, `undo`, `on failure`, "
           + "or by itself `atomic` or `point of no return`"
@@ -306,7 +317,7 @@ fn parse_rollback_action(
       and every line in block.body { action_has(result, line.number) }
   }
 
-  var action = new_action(block.head, title)
+  var action = new_action(block.head, title), first_sets = FirstSets()
   all = blocks(block.body)
   for at, inner in all {
     invariant every done in all[..at] {
@@ -314,8 +325,9 @@ fn parse_rollback_action(
     }
 
     inner.refuse_misalignment()
-    if not add_clause(edit action, inner.head, :rollback(step_number), ids, has_window) {
-      fail inner.head.error("expected `needs`, `sets` or `takes` in a rollback action")
+    line = inner.head
+    if not add_clause(edit action, edit first_sets, line, :rollback(step_number), ids, has_window) {
+      fail line.error("expected `needs`, `sets` or `takes` in a rollback action")
     }
 
     inner.refuse_body()
@@ -356,6 +368,7 @@ fn parse_title(line: Line, title: Str) -> Text {
 // Adds a `needs`, `sets` or `takes` line to an action. Returns false if the line is none of those.
 fn add_clause(
   edit action: Action,
+  edit first_sets: FirstSets,
   line: Line,
   source: Source,
   ids: FactIds,
@@ -372,6 +385,7 @@ fn add_clause(
     (name, values) = parse_equation(line, rest)
     fact = find_fact(line, name, ids)
     refuse_repeats(line, values)
+    refuse_if_set_above(line, fact, first_sets)
     action.needs.push(Need { fact, values, line: line.number })
     return true
   }
@@ -387,8 +401,20 @@ fn add_clause(
   }
 
   rest = line.after("sets") else return false
-  action.sets.push(parse_assignment(line, rest, source, ids))
+  change = parse_assignment(line, rest, source, ids)
+  if not first_sets.has(change.fact) { first_sets[change.fact] = line.number }
+  action.sets.push(change)
   true
+}
+
+// Needs and checks are judged as their action begins, but a technician works from the top.
+fn refuse_if_set_above(line: Line, fact: FactId, first_sets: FirstSets) {
+  if first_sets.get(fact) is some(above) {
+    fail line.error(
+      "this fact is already set by line {above}: "
+        + "move this line above it, or into a later step or action"
+    )
+  }
 }
 
 fn parse_assignment(line: Line, text: Str, source: Source, ids: FactIds) -> Assignment {

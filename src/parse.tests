@@ -127,6 +127,12 @@ test "a line that only takes one value says so, even if the second is the same" 
   expect step_refusal("  {each("sets", "checks")} a = x or x") == "3: expected just one value"
 }
 
+test "a line that's below a change to its fact says so, unless its equation is wrong" {
+  expect step_refusal("  checks a = x\n  sets a = y\n  sets a = z\n  checks a = z")
+    .starts_with("6: this fact is already set by line 4: ")
+  expect step_refusal("  sets a = y\n  needs a = y or y") == "4: the value `y` is given twice"
+}
+
 test "a line that is nearly right is refused" {
   line = each("atomic no", "atomically", "set a = y", "point of return", "step T", "undoing")
   expect step_refusal("  {line}").starts_with("3: expected `needs`, `sets`")
