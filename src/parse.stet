@@ -2,7 +2,9 @@
 // are nested by their indentation, and then each is given its meaning.
 
 import unicode
-import ./accounted { action_has, is_blank_or_comment, is_in_order, is_timed, runbook_has, step_has }
+import ./accounted {
+  action_has, is_blank_or_comment, is_in_order, is_timed, needs_come_first, runbook_has, step_has,
+}
 import ./runbook {
   Action, Assignment, Fact, FactId, Minutes, Need, Runbook, Source, Step, Takes, TimeOfDay, Window,
 }
@@ -12,6 +14,12 @@ pub data SyntaxError { line: Int?, message: Text }
 // A line that isn't blank or a comment. `text` doesn't include the indentation.
 type Line { number: Int, indent: Str, text: Str }
 
+spec fn is_ascending(lines: [Line]) -> Bool {
+  every later in 0..lines.size {
+    every earlier in 0..later { lines[earlier].number < lines[later].number }
+  }
+}
+
 // A line, and the lines that are indented under it. The head has to line up with `first_sibling`.
 type Block { head: Line, body: [Line], first_sibling: Line }
 
@@ -19,6 +27,10 @@ type FactIds = Map<Text, FactId>
 
 // The line at which an action first sets each fact, among those of its lines that have been read.
 type FirstSets = Map<FactId, Int>
+
+spec fn lists_changes(first_sets: FirstSets, action: Action) -> Bool {
+  every change in action.sets { first_sets.has(change.fact) }
+}
 
 pub fn parse(text: Str) -> Runbook {
   // No line is skipped: each one ends up in the runbook, or else the runbook is refused.
@@ -80,12 +92,20 @@ fn parse_lines(lines: [Line]) -> Runbook {
     every line in lines { runbook_has(result, line.number, line.text) }
   }
 
+  claim if succeeds and is_ascending(lines) {
+    every step in result.steps { is_in_order(step) }
+  }
+
   var book = Runbook {}, ids = FactIds()
   all = blocks(lines)
   for at, block in all {
     invariant every done in all[..at] {
       runbook_has(book, done.head.number, done.head.text)
         and every line in done.body { runbook_has(book, line.number, line.text) }
+    }
+
+    invariant if is_ascending(lines) {
+      every step in book.steps { is_in_order(step) }
     }
 
     block.refuse_misalignment()
@@ -126,6 +146,8 @@ fn significant_lines(text: Str) -> (List<Line>, SyntaxError?) {
     }
   }
 
+  claim is_ascending(result.0)
+
   var lines = List<Line>()
   for index, whole in text.lines() {
     rest = whole.trim_start()
@@ -151,10 +173,23 @@ fn blocks(lines: [Line]) -> List<Block> {
     any block in result { block.head == line or block.body.has(line) }
   }
 
+  claim if is_ascending(lines) {
+    (every block in result { is_ascending(block.body) })
+      and every at in 1..result.size { result[at - 1].head.number < result[at].head.number }
+  }
+
   var found = List<Block>(), start = 0
   for index in 0..lines.size {
     invariant every at in 0..start {
       any block in found { block.head == lines[at] or block.body.has(lines[at]) }
+    }
+
+    invariant if is_ascending(lines) {
+      (every block in found { is_ascending(block.body) })
+        and (every at in 1..found.size { found[at - 1].head.number < found[at].head.number })
+        and if start < lines.size and found.size > 0 {
+          found[found.size - 1].head.number < lines[start].number
+        }
     }
 
     if index + 1 == lines.size or not lines[index + 1].is_deeper_than(lines[0]) {
@@ -249,12 +284,23 @@ fn parse_step(block: Block, title: Str, number: Int, ids: FactIds, has_window: B
       and every line in block.body { step_has(result, line.number, line.text) }
   }
 
+  claim if succeeds and is_ascending(block.body) { is_in_order(result) }
+
   var step = Step { action: new_action(block.head, title) }, first_sets = FirstSets()
   all = blocks(block.body)
   for at, inner in all {
     invariant every done in all[..at] {
       step_has(step, done.head.number, done.head.text)
         and every line in done.body { step_has(step, line.number, line.text) }
+    }
+
+    invariant lists_changes(first_sets, step.action)
+    invariant if is_ascending(block.body) {
+      is_in_order(step)
+        and if all.get(at) is some(next) {
+          (every need in step.action.needs { need.line < next.head.number })
+            and every check in step.checks { check.line < next.head.number }
+        }
     }
 
     inner.refuse_misalignment()
@@ -317,11 +363,20 @@ fn parse_rollback_action(
       and every line in block.body { action_has(result, line.number) }
   }
 
+  claim if succeeds and is_ascending(block.body) { needs_come_first(result) }
+
   var action = new_action(block.head, title), first_sets = FirstSets()
   all = blocks(block.body)
   for at, inner in all {
     invariant every done in all[..at] {
       action_has(action, done.head.number) and done.body.size == 0
+    }
+
+    invariant if is_ascending(block.body) {
+      needs_come_first(action)
+        and if all.get(at) is some(next) {
+          every need in action.needs { need.line < next.head.number }
+        }
     }
 
     inner.refuse_misalignment()
@@ -380,6 +435,13 @@ fn add_clause(
   }
 
   claim if succeeds and result { action_has(action, line.number) }
+
+  // Whatever is added comes from this line, and a need is only added for a fact that's unchanged.
+  claim if lists_changes(old first_sets, old action) { lists_changes(first_sets, action) }
+  claim every change in action.sets { (old action.sets).has(change) or change.line == line.number }
+  claim every need in action.needs {
+    (old action.needs).has(need) or (need.line == line.number and not first_sets.has(need.fact))
+  }
 
   if line.after("needs") is some(rest) {
     (name, values) = parse_equation(line, rest)
