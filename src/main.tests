@@ -702,6 +702,7 @@ test "a rollback that would outlast the window fails the runbook" with scenarios
         Step 3: Reopen the shop (line 22)
           Point of no return (announced)
           Begin by 00:20 (10 min for the step, 0 min to go on)
+          Or call it off by 23:35 (55 min to roll back)
           If it fails: orders = closed or open (uncertain), primary = new_server
             The rollback may get stuck at "Reopen the shop".
               Line 12 needs old_data = current, but it may be stale (set by step 3, line 26).
@@ -771,6 +772,7 @@ test "an early announcement keeps no time for a rollback" with scenarios {
         Step 2: Move to the new server (line 15)
           Reversible, though it is announced as the point of no return
           Begin by 23:35 (40 min for the step, 10 min to go on)
+          Or call it off by 00:20 (5 min to roll back)
           If it fails: orders = closed, primary = old_server or new_server (uncertain)
             The rollback restores: orders = open, primary = old_server
 
@@ -926,6 +928,7 @@ test "a late step is listed after its other problems" with scenarios {
           UNANNOUNCED POINT OF NO RETURN
           No time to begin (3 min for the step, 42 min to go on)
           OUT OF TIME: it may begin 20 min too late.
+          Or call it off by 01:20 (10 min to roll back)
           If it fails: service = down
             The rollback may get stuck at "Boot the image".
               Line 10 needs image = present, but it may be deleted (set by step 2, line 15).
@@ -1353,6 +1356,7 @@ test "--short leaves the times and the summary alone" with scenarios {
           Point of no return (announced)
           Begin by 23:30 (50 min for the step, 10 min to go on)
           OUT OF TIME: it may begin 5 min too late.
+          Or call it off by 00:20 (10 min to roll back)
           If it fails: orders = closed
             The rollback restores: orders = open
           If it succeeds and is backed out: orders = closed
@@ -1572,6 +1576,109 @@ test "a need may be below a `leaves`, another fact's change or another action's"
         If every step succeeds: service = down
 
         PASSED. Reversible steps: 1 of 1.
+
+        """,
+    }
+  })
+}
+
+test "--step says when to call the work off before a point of no return" with scenarios {
+  with_tool(() => {
+    expect run_command("window --step 3") == CommandResult {
+      stdout: """
+        Step 3 fails: Reopen the shop (line 22)
+          Known: primary = new_server
+          Uncertain: orders = closed or open, old_data = current or stale
+
+        Rollback action 1: Move back (line 18)
+          Known: primary = old_server
+          Uncertain: orders = closed or open, old_data = current or stale
+          Done 50 min after the failure.
+
+        Rollback action 2: Reopen the shop (line 10)
+          MAY GET STUCK: Line 12 needs old_data = current, but it may be stale (set by step 3, line 26).
+          Known: orders = open, primary = old_server, old_data = current
+          Done 55 min after the failure.
+
+        Step 3: Reopen the shop (line 22)
+          Point of no return (announced)
+          Begin by 00:50 (10 min for the step, 0 min to go on)
+          Or call it off by 00:05 (55 min to roll back)
+          If it fails: orders = closed or open (uncertain), primary = new_server
+            The rollback may get stuck at "Reopen the shop".
+              Line 12 needs old_data = current, but it may be stale (set by step 3, line 26).
+              The customer is left with: orders = closed or open (uncertain), primary = old_server
+            Otherwise it restores: orders = open, primary = old_server
+          If it succeeds and is backed out: orders = open, primary = new_server
+            The rollback gets stuck at "Reopen the shop".
+              Line 12 needs old_data = current, but it is stale (set by step 3, line 26).
+              The customer is left with: orders = open, primary = old_server
+
+        PASSED. Reversible steps: 2 of 3.
+          Step 3 (line 22) is announced as the point of no return.
+
+        """,
+    }
+  })
+}
+
+test "there may be no time to call it off, and `on failure` actions don't count" with scenarios {
+  with_tool(() => {
+    write_file(
+      "night",
+      """
+        window 23:30 to 00:30
+        protect orders = open
+        fact old_data = current
+
+        step Close the shop
+          takes 10 min
+          sets orders = closed
+          on failure Read the log
+            takes 5 min
+          undo Reopen the shop
+            takes 70 min
+            needs old_data = current
+            sets orders = open
+
+        step Purge the old data
+          takes 55 min
+          sets old_data = gone
+        """,
+    )
+
+    expect run_command("night") == CommandResult {
+      exit_code: 1,
+      stdout: """
+        Step 1: Close the shop (line 5)
+          Reversible
+          No time to begin (10 min for the step, 75 min to roll back)
+          OUT OF TIME: it may begin 25 min too late.
+          If it fails: orders = open or closed (uncertain)
+            The rollback restores: orders = open
+
+        Step 2: Purge the old data (line 15)
+          UNANNOUNCED POINT OF NO RETURN
+          Begin by 23:35 (55 min for the step, 0 min to go on)
+          OUT OF TIME: it may begin 5 min too late.
+          No time to call it off (70 min to roll back)
+          If it fails: orders = closed
+            The rollback may get stuck at "Reopen the shop".
+              Line 12 needs old_data = current, but it may be gone (set by step 2, line 17).
+              The customer is left with: orders = closed
+            Otherwise it restores: orders = open
+          If it succeeds and is backed out: orders = closed
+            The rollback gets stuck at "Reopen the shop".
+              Line 12 needs old_data = current, but it is gone (set by step 2, line 17).
+              The customer is left with: orders = closed
+
+        If every step succeeds: orders = closed
+        Time needed: 85 min of 60.
+
+        FAILED. Reversible steps: 1 of 2.
+          Step 1 (line 5) may begin too late.
+          Step 2 (line 15) is an unannounced point of no return.
+          Step 2 (line 15) may begin too late.
 
         """,
     }

@@ -15,6 +15,7 @@ Step 2: Move to the new server (line 15)
 Step 3: Reopen the shop (line 22)
   Point of no return (announced)
   Begin by 00:50 (10 min for the step, 0 min to go on)
+  Or call it off by 00:05 (55 min to roll back)
   If it fails: orders = closed or open (uncertain), primary = new_server
     The rollback may get stuck at "Reopen the shop".
       Line 12 needs old_data = current, but it may be stale (set by step 3, line 26).
