@@ -146,6 +146,13 @@ pub fn Night.time_kept(self, index: Int) -> Int {
   next.own_time() + @time_kept(index + 1)
 }
 
+// How long it takes to back out before a step that keeps no time for that, if the one before did.
+pub fn Night.time_to_call_off(self, index: Int) -> Int? {
+  previous = try @stages.get(index - 1)
+  if @stages[index].keeps_way_back() or not previous.keeps_way_back() { return none }
+  minutes_for(previous.back_out.plan)
+}
+
 // A step's latest time, in minutes from the opening of a window of this length.
 pub fn Night.latest(self, index: Int, length: Int) -> Int {
   length - @stages[index].own_time() - @time_kept(index)

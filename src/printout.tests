@@ -137,6 +137,15 @@ fn times(night: Night, index: Int) -> List<Text> {
   if delay > 0 { [line, "  OUT OF TIME: it may begin {delay} min too late."] } else { [line] }
 }
 
+fn call_off(night: Night, index: Int) -> List<Text> {
+  clock = night.clock else return []
+  minutes = night.time_to_call_off(index) else return []
+  match clock.reversed().get(minutes) {
+    some(time) => ["  Or call it off by {drafts.clock(time)} ({minutes} min to roll back)"]
+    none => ["  No time to call it off ({minutes} min to roll back)"]
+  }
+}
+
 fn entry(book: Runbook, night: Night, index: Int, edit reader: Reader) -> List<Text> {
   facts = book.facts
   action = book.steps[index].action
@@ -147,7 +156,7 @@ fn entry(book: Runbook, night: Night, index: Int, edit reader: Reader) -> List<T
     lines.push("  UNMET NEED: {unmet(facts, need, stage.worlds)}")
   }
 
-  lines.append(times(night, index))
+  lines.append(times(night, index) + call_off(night, index))
   lines.push("  If it fails: {customer(facts, stage.failure.worlds)}")
   lines.append(endings(facts, stage.failure, index + 1, edit reader))
   if not stage.back_out.works(facts) {
@@ -294,6 +303,9 @@ const rare_phrases: List<Text> = [
   "to roll back)\n  OUT OF TIME",
   "to go on)\n  OUT OF TIME",
   "begin 1 min too late",
+  "to go on)\n  Or call it off by",
+  "too late.\n  Or call it off by",
+  "No time to call it off",
   "Start by",
   "min after the failure.",
   "as in step 1.\n    Otherwise it",

@@ -16,6 +16,10 @@ fn times(window: Str, steps: [Str]) -> List<Text> {
     .map(line => "{line.trim()}")
 }
 
+fn call_offs(window: Str, steps: [Str]) -> List<Text> {
+  times(window, steps).filter(line => line.contains("call it off"))
+}
+
 const work = "step Work\n  takes 10 min\n  undo Undo it\n    takes 20 min"
 const cleanup = "  on failure Clean up\n    takes 5 min"
 const risk = "  leaves service = down"
@@ -56,6 +60,34 @@ test "a latest time may be on either side of midnight, but not before the window
 test "a latest time that's a day too early isn't taken for one in the window" {
   expect times("01:00 to 03:00", [work, announce, "step Wait\n  takes 1440 min"])[0]
     == "No time to begin (10 min for the step, 1440 min to go on)"
+}
+
+test "the time to call it off may be on either side of midnight, but not before the window opens" {
+  (window, latest) = each(
+    ("23:00 to 00:20", "Or call it off by 00:00"),
+    ("23:00 to 00:19", "Or call it off by 23:59"),
+    ("23:50 to 00:10", "Or call it off by 23:50"),
+    ("23:51 to 00:10", "No time to call it off"),
+  )
+
+  expect call_offs(window, [work, work, announce]) == ["{latest} (20 min to roll back)"]
+}
+
+test "there's a time to call it off wherever the steps stop keeping time to roll back" {
+  expect call_offs("01:00 to 05:00", [work, risk, work, work, risk, work, work, announce, work])
+    == [
+      "Or call it off by 04:20 (40 min to roll back)",
+      "Or call it off by 03:40 (80 min to roll back)",
+    ]
+}
+
+test "calling it off may take no time, or more than a day" {
+  look = "step Look\n  takes 1 min"
+  slow = "  undo Wait\n    takes 1440 min"
+  expect call_offs("01:00 to 03:00", [look, work, announce])
+    == ["Or call it off by 03:00 (0 min to roll back)"]
+  expect call_offs("01:00 to 03:00", [work, slow, work, announce])
+    == ["No time to call it off (1460 min to roll back)"]
 }
 
 test "a step may begin at its latest time, but a minute later fails the runbook" {
