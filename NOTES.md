@@ -19,6 +19,7 @@
 13. When I read "as in step N", I find that dead end printed in full under step N, earlier in the same report.
 14. `--short` never changes a verdict, a time, the summary or the exit code.
 15. A runbook never passes if an action needs or checks something below its own change to it.
+16. If I call the work off by the printed time, without beginning that step, and nothing takes longer than written, service is restored by the close.
 
 ## Other rules that a user would notice
 - A failed atomic step has made none of its changes. It's still only reversible if it can also be backed out after it has succeeded.

@@ -94,7 +94,7 @@ A line belongs to the one that it's indented under. A line that begins with `#` 
         takes 50 min
         sets primary = old_server
 
-The report says when to call the work off:
+The report says by when to begin each step:
 
     Step 1: Move to the new server (line 4)
       Reversible
@@ -111,6 +111,13 @@ The report says when to call the work off:
 - Every other step, including the announcing one, keeps time **to go on**. That's the next step's own time plus what the next step keeps, or 0 for the last step.
 
 So a step's latest time can be later than the next one's: there's still time to do it and roll back, but not to go on. To get all of the work done, go by "Start by".
+
+**Calling it off.** Where a step keeps time to go on, and the step just before it keeps time to roll back, the report also says how long the technician can wait and still back out without beginning it. In examples/window.runbook, that's step 3:
+
+    Begin by 00:50 (10 min for the step, 0 min to go on)
+    Or call it off by 00:05 (55 min to roll back)
+
+The minutes are those of all earlier steps' `undo` actions, and the time is the close less those. If that's before the window opens, the report says "No time to call it off". This changes no other time, verdict or exit code.
 
 **A late step.** Suppose that step 1 begins as the window opens, and each step takes its full time, with no pauses. A step that would then begin after its latest time is marked "OUT OF TIME", and fails the runbook, even after an announcement. Time never changes a step's verdict.
 

@@ -76,6 +76,14 @@ fn add_times(edit out: Text, window: Window, slot: Slot) {
   if slot.lateness(window) is some(minutes) {
     out.add("  OUT OF TIME: it may begin {minutes} min too late.\n")
   }
+
+  call_off = slot.call_off else return
+  deadline = match call_off.latest(window) {
+    some(time) => "Or call it off by {wording.clock(time)}"
+    none => "No time to call it off"
+  }
+
+  out.add("  {deadline} ({call_off.takes} min to roll back)\n")
 }
 
 fn add_outcomes(

@@ -15,7 +15,12 @@ pub data Slot {
   // What it keeps in hand for after it ends.
   keeps: Int,
   purpose: Purpose,
+  // None unless this step keeps time to go on, and the one before keeps time to roll back.
+  call_off: CallOff?,
 }
+
+// Backing out of the earlier steps, in place of beginning this one.
+pub data CallOff { takes: Int }
 
 // What a step keeps time for.
 pub type Purpose = roll_back | go_on
@@ -51,7 +56,13 @@ pub fn schedule(book: Runbook, window: Window, purposes: [Purpose]) -> Schedule 
     }
 
     begins = steps[..index].sum(earlier => earlier.action.minutes())
-    slots.insert(0, Slot { begins, takes: step.action.minutes(), keeps, purpose: purposes[index] })
+    slots.insert(0, Slot {
+      begins,
+      takes: step.action.minutes(),
+      keeps,
+      purpose: purposes[index],
+      call_off: call_off(steps, purposes, index),
+    })
   }
 
   Schedule { window, slots }
@@ -63,6 +74,11 @@ fn longer_rollback(steps: [Step], index: Size) -> Int {
   max(after_failure, after_success)
 }
 
+fn call_off(steps: [Step], purposes: [Purpose], index: Size) -> CallOff? {
+  if purposes[index] != :go_on or purposes.get(index - 1) != :roll_back { return none }
+  CallOff { takes: total_minutes(plan_after_success(steps[..index])) }
+}
+
 fn total_minutes(plan: [Action]) -> Int {
   claim result == time_for(plan)
 
@@ -71,6 +87,9 @@ fn total_minutes(plan: [Action]) -> Int {
 
 // A step's latest time, or none if that's before the window opens.
 pub fn Slot.begin_by(self, window: Window) -> TimeOfDay? { window.before_close(@takes + @keeps) }
+
+// The latest time to call the work off, or none if that's before the window opens.
+pub fn CallOff.latest(self, window: Window) -> TimeOfDay? { window.before_close(@takes) }
 
 // The shortest window in which the step isn't late.
 fn Slot.time_needed(self) -> Int { @begins + @takes + @keeps }

@@ -33,9 +33,10 @@ test "a reversible step keeps the longer of its two rollbacks" {
 }
 
 test "from an announcement on, even a reversible step only keeps time to go on" {
-  expect times("01:00 to 03:00", [work, work, announce, work])[..3] == [
+  expect times("01:00 to 03:00", [work, work, announce, work])[..4] == [
     "Begin by 02:30 (10 min for the step, 20 min to roll back)",
     "Begin by 02:40 (10 min for the step, 10 min to go on)",
+    "Or call it off by 02:40 (20 min to roll back)",
     "Begin by 02:50 (10 min for the step, 0 min to go on)",
   ]
 }
