@@ -153,6 +153,7 @@ These are proved of the window (src/review.stet and src/punctual.stet, against s
 
 - Each step's latest time, what it keeps time for, how late it is, the time needed and the time to start by are exactly what the rules above give, on either side of midnight.
 - Suppose that a step is begun by its time, nobody pauses, and nothing takes longer than written. Where it says "to roll back", the step is reversible, and either rollback is over by the close. Where it says "to go on", the next step can begin by its own time, but **a rollback may run past the close**. From an announcement on, the rest of the work is over by the close if nothing fails.
+- The time to call the work off is given just where the rules say, and is the last that leaves enough for every earlier undo. If the work is called off by then, without beginning that step, and nothing takes longer than written, the rollback is over by the close. The step before is reversible, so that rollback restores service.
 - No step's time is too early. If it's begun any later and everything takes its full time, it runs out of the time that it keeps, whether to roll back or to go on.
 
 These are proved of `--short` (src/dead_ends.stet):

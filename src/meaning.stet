@@ -158,6 +158,11 @@ pub spec fn time_kept(book: Runbook, index: Int) -> Int {
   written_time(next.action) + time_kept(book, index + 1)
 }
 
+// The step before kept time to roll back, but this one doesn't.
+pub spec fn gives_up_way_back(book: Runbook, index: Int) -> Bool {
+  keeps_way_back(book, index - 1) and not keeps_way_back(book, index)
+}
+
 // A step's latest time, in minutes from the opening of a window of this length.
 pub spec fn latest(book: Runbook, index: Int, length: Int) -> Int {
   require 0 <= index < book.steps.size

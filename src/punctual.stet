@@ -56,6 +56,48 @@ pub proof fn there_is_time_to_roll_back(
   }
 }
 
+// If the work is called off by the printed time, in place of beginning a step, the rollback is over
+// when the window closes. The step before is marked reversible, so by `nobody_is_stranded` that
+// rollback restores service.
+pub proof fn there_is_time_to_call_it_off(
+  book: Runbook,
+  times: Schedule,
+  index: Size,
+  called_off: Int,
+  spent: [Int],
+) {
+  require review(book).schedule == times and index < book.steps.size
+  require times.slots[index].call_off is some(call_off)
+    and call_off.latest(times.window) is some(time)
+    and called_off <= moment_of(times.window, time)
+  require is_no_slower(spent, undo_actions(book.steps[..index]))
+
+  claim index > 0 and review(book).steps[index - 1].verdict == :reversible
+  claim called_off + spent.sum() <= close(times.window)
+
+  adds_up(spent, undo_actions(book.steps[..index]))
+}
+
+// Wherever "to roll back" gives way to "to go on", and nowhere else, there's a time to call it off.
+// It's the last moment that leaves enough for every earlier undo, unless no moment does.
+pub proof fn the_time_to_call_it_off_is_exact(book: Runbook, times: Schedule, index: Size) {
+  require review(book).schedule == times and index < book.steps.size
+
+  claim (times.slots[index].call_off is not none)
+    == (index > 0
+      and times.slots[index - 1].purpose == :roll_back
+      and times.slots[index].purpose == :go_on)
+
+  spec latest = close(times.window) - time_for(undo_actions(book.steps[..index]))
+  claim if times.slots[index].call_off is some(call_off) {
+    if call_off.latest(times.window) is some(time) {
+      moment_of(times.window, time) == latest
+    } else {
+      latest < 0
+    }
+  }
+}
+
 // Where it says "to go on", a step that's begun at its time, and takes all of its own, ends just at
 // the next step's time, or at the close if it's the last. So it could be begun no later.
 pub proof fn there_is_just_time_to_go_on(book: Runbook, times: Schedule, index: Size) {
