@@ -80,6 +80,23 @@ pub fn Rollback.arrivals(self, need: Need) -> List<World> {
   @runs.flat_map(run => run.arrivals.filter(arrival => arrival.0 == need).map(arrival => arrival.1))
 }
 
+// The worlds in which a need is judged if it comes after the one that stopped the last of the runs.
+// Those runs carry on as if each action went ahead. For any other need, there are none.
+pub fn Rollback.carried_on_to(self, need: Need) -> List<World> {
+  var worlds = List<World>()
+  for action in @plan {
+    for earlier in action.needs {
+      if earlier == need { return worlds }
+      stuck = @stuck_on(earlier)
+      if not stuck.is_empty() and stuck.size == @arrivals(earlier).size { worlds = stuck }
+    }
+
+    worlds = worlds.map(world => changed(world, action.sets))
+  }
+
+  panic("the need is one of this rollback's")
+}
+
 // The protected facts that some finished run hasn't brought back.
 pub fn Rollback.lost(self, facts: [Fact]) -> List<Int> {
   finished = @finished()

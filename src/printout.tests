@@ -233,6 +233,11 @@ pub fn expected_step(book: Runbook, night: Night, index: Int) -> Text {
     lines.extend(["", "Rollback action {position + 1}: {action.title} (line {action.line})"])
     if going.is_empty() { lines.push("  Never reached.") }
     for need in action.needs {
+      carried_on = rollback.carried_on_to(need)
+      if carried_on.any(world => not meets(world, need)) {
+        lines.push("  ALSO UNMET: {unmet(facts, need, carried_on)}")
+      }
+
       stuck = rollback.stuck_on(need)
       if stuck.is_empty() { continue }
       arrivals = rollback.arrivals(need)
@@ -294,6 +299,8 @@ const rare_phrases: List<Text> = [
   "  STUCK: ",
   "  MAY GET STUCK: ",
   "Never reached.",
+  "Never reached.\n  ALSO UNMET: ",
+  ").\n  ALSO UNMET: ",
   "There are no rollback actions",
   "Begin by 23:",
   "Begin by 00:",
