@@ -8,7 +8,7 @@
 2. If I can always get back from a step, it is marked reversible. There are no false alarms, even after a check that can't succeed.
 3. A runbook never passes if it can strand me before it has warned me.
 4. The state that is printed for a failure leaves out nothing that could happen to the customer.
-5. When a rollback depends on something that is gone, I'm told which action needs it and which line removed it, however often it was confirmed since.
+5. When a rollback depends on something that is gone, I'm told which action needs it and which line removed it, however often it was confirmed since. Beyond a certain dead end, it takes `--step` to be told.
 6. Confirming something that was already certain never changes which line is blamed.
 7. A line that the checker doesn't understand is refused, and never skipped.
 8. A clause that I wrote in a title is refused, and never silently ignored. There, "takes" is only wording, and not a clause.
@@ -36,6 +36,7 @@
 - If the way back is lost, regained and lost again, each loss is marked as a point of no return.
 - The rollback after a step succeeds is only printed if it doesn't restore service.
 - With `--step`, the summary and the exit code are still those of the whole runbook.
+- After a `STUCK` line, `--step` doesn't suppose that the missing thing was fetched, so each later need for it is listed as "ALSO UNMET" too. From there on, no known facts or running totals are printed.
 - Names and values are read as a person sees them. In an equation, any kind of space parts words, invisible characters are dropped, and an accent means the same however it's encoded. Letters of different alphabets still differ, even if they look alike. Indentation and keywords only take plain spaces and tabs.
 - Before a clause's keyword in a title, a letter or a decimal digit of any alphabet counts as one. Anything else, such as `_`, `-` or an accent that Unicode can't join to its letter, doesn't, so that title is refused.
 - In an equation, a `#` that touches a word is part of that word.

@@ -76,6 +76,12 @@ A line belongs to the one that it's indented under. A line that begins with `#` 
 
 **The rollback.** When a step fails, the technician runs its `on failure` actions, then its `undo` actions unless it's atomic, and then each earlier step's `undo` actions, latest step first. They're stuck at the first need that isn't met.
 
+**After a dead end.** The report itself stops at a rollback's first certain dead end, though more may be missing beyond it. With `--step`, every need after the `STUCK` line is judged too. The walk carries on from the runs that got stuck there, as if each action went ahead: its `sets` are made, and its needs say nothing new about any fact. Each later need that is or may be unmet gets a line under its action, after any "Never reached.":
+
+    ALSO UNMET: Line 18 needs config = saved, but it may be erased (set by step 4, line 28).
+
+`--step` only walks through the rollback after a failure, and not the one for backing out.
+
 **A check that can't succeed** is reported as an unmet need, and fails the runbook. It says nothing new about its fact, which keeps the values and origins that it had. The step is still reviewed as if it had gone ahead: its `sets` are made, and its other checks count as usual.
 
 **Reversible.** A step is reversible if every rollback action's needs are met and every protected fact returns to its starting value, both after any failure of the step, and if the work is called off just after it succeeds.

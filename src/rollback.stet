@@ -28,8 +28,14 @@ pub fn plan_after_failure(done: [Step], failed: Step) -> List<Action> {
 // A place where some runs get stuck, and the state in which they leave the customer.
 pub data Stop { action_title: Text, unmet: UnmetNeed, customer: List<Reading> }
 
-// A rollback that is under way. `state` covers the runs that are still going, if there are any.
-pub data Progress { state: State?, stops: List<Stop> = [] }
+// A rollback that is under way.
+pub data Progress {
+  // The runs that are still going, if there are any.
+  state: State?,
+  // Once there are none, the runs that got stuck at the last stop.
+  stranded: State? = none,
+  stops: List<Stop> = [],
+}
 
 // Whether a run is among those that are still going, or has a stop that names it.
 spec fn Progress.covers(self, facts: [Fact], run: Run) -> Bool {
@@ -106,7 +112,7 @@ fn Progress.meet(edit self, need: Need, action_title: Str, protected: [FactId]) 
   customer = state.customer(protected)
   state.facts[need.fact] = possible
 
-  if unmet.is_certain { @state = none } else { state.assume(need) }
+  if unmet.is_certain { @stranded = @state.take() } else { state.assume(need) }
   @stops.push(Stop { action_title, unmet, customer })
 }
 
