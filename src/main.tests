@@ -1150,16 +1150,16 @@ test "--short explains a dead end once" with scenarios {
         Step 3: Copy the new image (line 16)
           Not reversible: past the announced point of no return
           If it fails: internet = down
-            The rollback gets stuck at "Boot the old image", as in step 2.
+            The rollback gets stuck at "Boot the old image" (line 8 needs old_image), as in step 2 if it is backed out.
           If it succeeds and is backed out: internet = down
-            The rollback gets stuck at "Boot the old image", as in step 2.
+            The rollback gets stuck at "Boot the old image" (line 8 needs old_image), as in step 2 if it is backed out.
 
         Step 4: Confirm the copy (line 19)
           Not reversible: past the announced point of no return
           If it fails: internet = down
-            The rollback gets stuck at "Boot the old image", as in step 2.
+            The rollback gets stuck at "Boot the old image" (line 8 needs old_image), as in step 2 if it is backed out.
           If it succeeds and is backed out: internet = down
-            The rollback gets stuck at "Boot the old image", as in step 2.
+            The rollback gets stuck at "Boot the old image" (line 8 needs old_image), as in step 2 if it is backed out.
 
         If every step succeeds: internet = down
 
@@ -1213,14 +1213,14 @@ test "--short refers to the same step, and from \"gets\" to \"may get\"" with sc
               The customer is left with: mail = stopped
             Otherwise it restores: mail = flowing
           If it succeeds and is backed out: mail = stopped
-            The rollback gets stuck at "Start from the snapshot", as in step 2.
+            The rollback gets stuck at "Start from the snapshot" (line 9 needs snapshot), as in step 2 if it fails.
 
         Step 3: Build the index (line 15)
           NOT REVERSIBLE: past an unannounced point of no return
           If it fails: mail = stopped
-            The rollback gets stuck at "Start from the snapshot", as in step 2.
+            The rollback gets stuck at "Start from the snapshot" (line 9 needs snapshot), as in step 2 if it fails.
           If it succeeds and is backed out: mail = stopped
-            The rollback gets stuck at "Start from the snapshot", as in step 2.
+            The rollback gets stuck at "Start from the snapshot" (line 9 needs snapshot), as in step 2 if it fails.
 
         If every step succeeds: mail = stopped
 
@@ -1272,35 +1272,35 @@ test "--short keeps two `needs` lines apart, under one action or one title" with
               The customer is left with: link = up
             Otherwise it restores: link = up
           If it succeeds and is backed out: link = up
-            The rollback may get stuck at "Put it back", as in step 1.
-            Otherwise it may get stuck at "Put it back", as in step 1.
+            The rollback may get stuck at "Put it back" (line 9 needs console), as in step 1 if it fails.
+            Otherwise it may get stuck at "Put it back" (line 10 needs password), as in step 1 if it fails.
             Otherwise it restores: link = up
 
         Step 2: Unpack the spare (line 12)
           NOT REVERSIBLE: past an unannounced point of no return
           If it fails: link = up
-            The rollback may get stuck at "Put it back", as in step 1.
-            Otherwise it may get stuck at "Put it back", as in step 1.
+            The rollback may get stuck at "Put it back" (line 9 needs console), as in step 1 if it fails.
+            Otherwise it may get stuck at "Put it back" (line 10 needs password), as in step 1 if it fails.
             Otherwise it restores: link = up
           If it succeeds and is backed out: link = up
             The rollback may get stuck at "Put it back".
               Line 15 needs spare = good, but it may be worn (from the start, line 4).
               The customer is left with: link = up
-            Otherwise it may get stuck at "Put it back", as in step 1.
-            Otherwise it may get stuck at "Put it back", as in step 1.
+            Otherwise it may get stuck at "Put it back" (line 9 needs console), as in step 1 if it fails.
+            Otherwise it may get stuck at "Put it back" (line 10 needs password), as in step 1 if it fails.
             Otherwise it restores: link = up
 
         Step 3: Change the label (line 17)
           NOT REVERSIBLE: past an unannounced point of no return
           If it fails: link = up
-            The rollback may get stuck at "Put it back", as in step 2.
-            Otherwise it may get stuck at "Put it back", as in step 1.
-            Otherwise it may get stuck at "Put it back", as in step 1.
+            The rollback may get stuck at "Put it back" (line 15 needs spare), as in step 2 if it is backed out.
+            Otherwise it may get stuck at "Put it back" (line 9 needs console), as in step 1 if it fails.
+            Otherwise it may get stuck at "Put it back" (line 10 needs password), as in step 1 if it fails.
             Otherwise it restores: link = up
           If it succeeds and is backed out: link = up
-            The rollback may get stuck at "Put it back", as in step 2.
-            Otherwise it may get stuck at "Put it back", as in step 1.
-            Otherwise it may get stuck at "Put it back", as in step 1.
+            The rollback may get stuck at "Put it back" (line 15 needs spare), as in step 2 if it is backed out.
+            Otherwise it may get stuck at "Put it back" (line 9 needs console), as in step 1 if it fails.
+            Otherwise it may get stuck at "Put it back" (line 10 needs password), as in step 1 if it fails.
             Otherwise it restores: link = up
 
         If every step succeeds: link = up
@@ -1369,9 +1369,9 @@ test "--short leaves the times and the summary alone" with scenarios {
           Begin by 00:20 (10 min for the step, 0 min to go on)
           OUT OF TIME: it may begin 5 min too late.
           If it fails: orders = closed
-            The rollback gets stuck at "Reopen on the old data", as in step 2.
+            The rollback gets stuck at "Reopen on the old data" (line 11 needs old_data), as in step 2 if it is backed out.
           If it succeeds and is backed out: orders = closed
-            The rollback gets stuck at "Reopen on the old data", as in step 2.
+            The rollback gets stuck at "Reopen on the old data" (line 11 needs old_data), as in step 2 if it is backed out.
 
         If every step succeeds: orders = closed
         Time needed: 65 min of 60.
@@ -1748,6 +1748,152 @@ test "--step names every need that's unmet after a dead end" with scenarios {
 
         PASSED. Reversible steps: 2 of 4.
           Step 3 (line 21) is announced as the point of no return.
+
+        """,
+    }
+  })
+}
+
+test "a reference says which of an action's needs it means" with scenarios {
+  with_tool(() => {
+    write_file(
+      "night",
+      """
+        protect net = up
+        fact image = present
+        fact config = saved
+
+        step Take it down
+          sets net = down
+          undo Boot
+            needs image = present
+            needs config = saved
+            sets net = up
+
+        step Clean up
+          sets image = deleted
+          sets config = lost
+
+        step Copy the image back
+          atomic
+          sets image = present
+
+        step Carry on
+        """,
+    )
+
+    expect run_command("night --short") == CommandResult {
+      exit_code: 1,
+      stdout: """
+        Step 1: Take it down (line 5)
+          Reversible
+          If it fails: net = up or down (uncertain)
+            The rollback restores: net = up
+
+        Step 2: Clean up (line 12)
+          UNANNOUNCED POINT OF NO RETURN
+          If it fails: net = down
+            The rollback may get stuck at "Boot".
+              Line 8 needs image = present, but it may be deleted (set by step 2, line 13).
+              The customer is left with: net = down
+            Otherwise it may get stuck at "Boot".
+              Line 9 needs config = saved, but it may be lost (set by step 2, line 14).
+              The customer is left with: net = down
+            Otherwise it restores: net = up
+          If it succeeds and is backed out: net = down
+            The rollback gets stuck at "Boot" (line 8 needs image), as in step 2 if it fails.
+
+        Step 3: Copy the image back (line 16)
+          NOT REVERSIBLE: past an unannounced point of no return
+          If it fails: net = down
+            The rollback gets stuck at "Boot" (line 8 needs image), as in step 2 if it fails.
+          If it succeeds and is backed out: net = down
+            The rollback gets stuck at "Boot" (line 9 needs config), as in step 2 if it fails.
+
+        Step 4: Carry on (line 20)
+          NOT REVERSIBLE: past an unannounced point of no return
+          If it fails: net = down
+            The rollback gets stuck at "Boot" (line 9 needs config), as in step 2 if it fails.
+          If it succeeds and is backed out: net = down
+            The rollback gets stuck at "Boot" (line 9 needs config), as in step 2 if it fails.
+
+        If every step succeeds: net = down
+
+        FAILED. Reversible steps: 1 of 4.
+          Step 2 (line 12) is an unannounced point of no return.
+
+        """,
+    }
+  })
+}
+
+test "a reference says which of a step's rollbacks it means" with scenarios {
+  with_tool(() => {
+    write_file(
+      "night",
+      """
+        protect service = up
+        protect data = intact
+        fact image = present
+        step Stop
+          sets service = down
+          undo Boot
+            needs image = present
+            sets service = up
+        step Delete the image
+          point of no return
+          sets image = deleted
+        step Reformat
+          atomic
+          sets data = erased
+          leaves service = degraded
+        step Install
+          atomic
+          sets service = up
+        """,
+    )
+
+    expect run_command("night --short") == CommandResult {
+      stdout: """
+        Step 1: Stop (line 4)
+          Reversible
+          If it fails: service = up or down (uncertain), data = intact
+            The rollback restores: service = up, data = intact
+
+        Step 2: Delete the image (line 9)
+          Point of no return (announced)
+          If it fails: service = down, data = intact
+            The rollback may get stuck at "Boot".
+              Line 7 needs image = present, but it may be deleted (set by step 2, line 11).
+              The customer is left with: service = down, data = intact
+            Otherwise it restores: service = up, data = intact
+          If it succeeds and is backed out: service = down, data = intact
+            The rollback gets stuck at "Boot" (line 7 needs image), as in step 2 if it fails.
+
+        Step 3: Reformat (line 12)
+          Not reversible: past the announced point of no return
+          If it fails: service = down or degraded (uncertain), data = intact
+            The rollback gets stuck at "Boot".
+              Line 7 needs image = present, but it is deleted (set by step 2, line 11).
+              The customer is left with: service = down or degraded (uncertain), data = intact
+          If it succeeds and is backed out: service = down, data = erased
+            The rollback gets stuck at "Boot".
+              Line 7 needs image = present, but it is deleted (set by step 2, line 11).
+              The customer is left with: service = down, data = erased
+
+        Step 4: Install (line 16)
+          Not reversible: past the announced point of no return
+          If it fails: service = down, data = erased
+            The rollback gets stuck at "Boot" (line 7 needs image), as in step 3 if it is backed out.
+          If it succeeds and is backed out: service = up, data = erased
+            The rollback gets stuck at "Boot".
+              Line 7 needs image = present, but it is deleted (set by step 2, line 11).
+              The customer is left with: service = up, data = erased
+
+        If every step succeeds: service = up, data = erased
+
+        PASSED. Reversible steps: 1 of 4.
+          Step 2 (line 9) is announced as the point of no return.
 
         """,
     }
