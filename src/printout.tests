@@ -49,24 +49,25 @@ fn unmet(facts: [Fact], need: Need, worlds: [World]) -> Text {
   "Line {need.line} needs {facts[need.fact].name} = {need.values.join(" or ")}, {blame(need, worlds)}"
 }
 
-// A dead end that was printed in full, and the worlds of the runs that were stuck there.
-data Told { step: Int, need: Need, stuck: List<World> }
+// A dead end that was printed in full, and the worlds of the runs that were stuck there. A place is
+// such as "step 2 if it fails".
+data Told { place: Text, need: Need, stuck: List<World> }
 
 // What someone has read so far.
 data Reader { is_short: Bool, told: List<Told> = [] }
 
-// The step that they can look back at, and learn all that they need to about each of these worlds.
-fn Reader.look_back(self, facts: [Fact], need: Need, stuck: [World]) -> Int? {
+// The place that they can look back at, and learn all that they need to about each of these worlds.
+fn Reader.look_back(self, facts: [Fact], need: Need, stuck: [World]) -> Text? {
   if not @is_short { return none }
   @told.first_where(
     told => told.need == need and stuck.all(world => {
       told.stuck.any(other => other[need.fact].line == world[need.fact].line)
         and protected(facts).all(id => told.stuck.any(other => other[id].value == world[id].value))
     })
-  )?.step
+  )?.place
 }
 
-fn endings(facts: [Fact], rollback: Rollback, step: Int, edit reader: Reader) -> List<Text> {
+fn endings(facts: [Fact], rollback: Rollback, place: Str, edit reader: Reader) -> List<Text> {
   var lines = List<Text>(), subject = "The rollback"
   for action in rollback.plan {
     for need in action.needs {
@@ -75,12 +76,13 @@ fn endings(facts: [Fact], rollback: Rollback, step: Int, edit reader: Reader) ->
       arrivals = rollback.arrivals(need)
       verb = if stuck.size == arrivals.size { "gets" } else { "may get" }
       if reader.look_back(facts, need, stuck) is some(earlier) {
-        lines.push("    {subject} {verb} stuck at \"{action.title}\", as in step {earlier}.")
+        which = "line {need.line} needs {facts[need.fact].name}"
+        lines.push("    {subject} {verb} stuck at \"{action.title}\" ({which}), as in {earlier}.")
       } else {
         lines.push("    {subject} {verb} stuck at \"{action.title}\".")
         lines.push("      {unmet(facts, need, arrivals)}")
         lines.push("      The customer is left with: {customer(facts, stuck)}")
-        reader.told.push(Told { step, need, stuck })
+        reader.told.push(Told { place, need, stuck })
       }
 
       subject = "Otherwise it"
@@ -158,10 +160,12 @@ fn entry(book: Runbook, night: Night, index: Int, edit reader: Reader) -> List<T
 
   lines.append(times(night, index) + call_off(night, index))
   lines.push("  If it fails: {customer(facts, stage.failure.worlds)}")
-  lines.append(endings(facts, stage.failure, index + 1, edit reader))
+  lines.append(endings(facts, stage.failure, "step {index + 1} if it fails", edit reader))
   if not stage.back_out.works(facts) {
     lines.push("  If it succeeds and is backed out: {customer(facts, stage.back_out.worlds)}")
-    lines.append(endings(facts, stage.back_out, index + 1, edit reader))
+    lines.append(
+      endings(facts, stage.back_out, "step {index + 1} if it is backed out", edit reader)
+    )
   }
 
   lines + [""]
@@ -315,8 +319,9 @@ const rare_phrases: List<Text> = [
   "No time to call it off",
   "Start by",
   "min after the failure.",
-  "as in step 1.\n    Otherwise it",
-  "as in step 5.",
+  "as in step 1 if it fails.\n    Otherwise it",
+  "as in step 5 if it ",
+  "if it is backed out.",
 ]
 
 test "it does for two thousand runbooks, which between them print every kind of line" {

@@ -98,7 +98,7 @@ test "a short report doesn't hide a worse state behind an earlier step" {
           Line 12 needs old_image = present, but it is deleted (set by step 2, line 17).
           The customer is left with: internet = down, firmware = v1 or v2 or corrupt (uncertain)
       If it succeeds and is backed out: internet = down, firmware = v2
-        The rollback gets stuck at "Boot the old image", as in step 3.
+        The rollback gets stuck at "Boot the old image" (line 12 needs old_image), as in step 3 if it fails.
 
     Step 4
     """)
@@ -124,10 +124,38 @@ test "a short report names the second line to remove something" {
             The customer is left with: service = up
           Otherwise it restores: service = up
         If it succeeds and is backed out: service = up
-          The rollback gets stuck at "Boot", as in step 3.
+          The rollback gets stuck at "Boot" (line 6 needs image), as in step 3 if it fails.
 
       If every step succeeds
       """)
+}
+
+// The two lines that explain a dead end, and the headings that they're under.
+data Explanation { step: Int, rollback: Text, why: Text, customer: Text }
+
+// What a reader would take for a reference to it.
+fn Explanation.reference(self) -> Text {
+  ["Line", line, "needs", fact, ..] = @why.words().list() else panic("it begins with the need")
+  "(line {line} needs {fact}), as in step {@step} if it {@rollback}."
+}
+
+// Such as "Line 8 needs image = present".
+fn Explanation.need(self) -> Text { @why.cut_text(", but ").0 }
+
+fn Explanation.blamed_lines(self) -> Set<Text> {
+  Set.of(@why.split_text(", line ").list()[1..].map(rest => "{rest.cut(')').0}"))
+}
+
+// Each fact's name, with each value that the customer may be left with.
+fn Explanation.states(self) -> Set<(Text, Text)> {
+  readings = @customer.trim().trim_prefix("The customer is left with: ").replace(" (uncertain)", "")
+  var states = Set<(Text, Text)>()
+  for reading in readings.split_text(", ") {
+    (name, some(values)) = reading.cut_text(" = ") else panic("a reading is an equation")
+    for value in values.split_text(" or ") { states.add((name, value)) }
+  }
+
+  states
 }
 
 // Reads a short report beside the full one, going by their text alone. Returns how many dead ends
@@ -137,34 +165,37 @@ fn expect_only_references_differ(seed: u64) -> (Int, Int) {
   full_report = report_on(text)
   short_report = short_report_on(text)
   full = full_report.lines()
-  var at = 0, step = 0, shortened = 0, repeated = 0, in_full = List<(Text, Int)>()
+  var at = 0, step = 0, rollback = "", shortened = 0, repeated = 0, in_full = List<Explanation>()
   for line in short_report.lines() {
     if line.starts_with("Step ") { step += 1 }
-    (start, reference) = line.cut_text(", as in step ")
-    if reference is some(number) {
-      expect full[at] == "{start}."
-      expect in_full.any(((need, under)) => need == need_in(full[at + 1]) and "{under}." == number)
-      shortened += 1
-      at += 3
-      continue
+    if line.starts_with("  If it fails: ") { rollback = "fails" }
+    if line.starts_with("  If it succeeds and is backed out: ") { rollback = "is backed out" }
+    if line.contains(" stuck at ") {
+      here = Explanation { step, rollback, why: full[at + 1], customer: full[at + 2] }
+      if line.contains(", as in step ") {
+        start = full[at].trim_suffix(".")
+        expect in_full.filter(earlier => line == "{start} {earlier.reference()}") is [meant]
+          and meant.need() == here.need()
+          and meant.blamed_lines().has_all(here.blamed_lines())
+          and meant.states().has_all(here.states())
+        shortened += 1
+        at += 3
+        continue
+      }
+
+      if in_full.any(earlier => earlier.need() == here.need()) { repeated += 1 }
+      in_full.push(here)
     }
 
     expect line == full[at]
     at += 1
-    if line.contains(" stuck at ") {
-      if in_full.any(((need, _)) => need == need_in(full[at])) { repeated += 1 }
-      in_full.push((need_in(full[at]), step))
-    }
   }
 
   expect at == full.size
   (shortened, repeated)
 }
 
-// Such as "Line 8 needs image = present".
-fn need_in(line: Str) -> Text { line.cut_text(", but ").0 }
-
-test "each reference leads to its dead end in full, and the rest of a short report is the same" {
+test "each reference leads to just one explanation, which hides nothing, and the rest is the same" {
   set_time_limit(120s)
   counts = List.filled_by(2000, seed => expect_only_references_differ(u64(seed)))
   expect counts.count(((shortened, repeated)) => shortened > 0 and repeated > 0) >= 200
