@@ -1,8 +1,5 @@
 # Notes
 
-## Open question
-- Should `--short` shorten a repeated dead end even when it has something new to say? The ticket shortens every repeat, but in examples/router.runbook, "as in step 2" would then tell me that step 3 leaves `firmware = v1`, when it may be `corrupt`. That breaks rule 4, and hiding a new line to blame breaks rule 5. So for now, those repeats are printed in full.
-
 ## Rules that must always hold
 1. If a step is marked reversible, I can get back from it: whatever part of it was done, every rollback action has what it needs, and every protected fact ends as it started. That holds even after a check that can't succeed.
 2. If I can always get back from a step, it is marked reversible. There are no false alarms, even after a check that can't succeed.
@@ -16,7 +13,7 @@
 10. If I begin a step by its printed time, never pause, and nothing takes longer than written, the window doesn't close on me. Where it says "to roll back", I can restore service however the step ends. After an announcement, I can finish if nothing fails.
 11. No printed time is earlier than README.md's rules for the window require.
 12. A runbook with no window is never judged by time, and its report says nothing of time.
-13. When I read "as in step N", I find that dead end printed in full under step N, earlier in the same report.
+13. Each "as in step N" leads me to exactly one earlier explanation in the same report, which has my real state and the line to blame.
 14. `--short` never changes a verdict, a time, the summary or the exit code.
 15. A runbook never passes if an action needs or checks something below its own change to it.
 16. If I call the work off by the printed time, without beginning that step, and nothing takes longer than written, service is restored by the close.

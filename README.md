@@ -39,11 +39,12 @@ To mend it, give step 2 an undo that puts the image back, or add the line `point
 
 ## A shorter report
 
-A dead end is a rollback action's `needs` line at which a rollback gets stuck, or may. With `--short`, before or after the file, it's printed in full the first time. When it comes up again, its three lines become one, which names the step to look under:
+A dead end is a rollback action's `needs` line at which a rollback gets stuck, or may. With `--short`, before or after the file, it's printed in full the first time. When it comes up again, its three lines become one, which names the `needs` line, its fact, and the rollback to look under:
 
-    The rollback gets stuck at "Boot the old image", as in step 2.
+    The rollback gets stuck at "Boot" (line 9 needs config), as in step 2 if it fails.
+    The rollback gets stuck at "Boot" (line 7 needs image), as in step 3 if it is backed out.
 
-It's printed in full again if looking back would miss something: another line to blame, or another value that the customer may be left with. In examples/router.runbook, step 3 comes to the same dead end as step 2, but may leave the firmware corrupt, so it says so. A step can then have a dead end in full twice, once for each of its rollbacks, and a reference to that step may mean either.
+It's printed in full again if looking back would miss something: another line to blame, or another value that the customer may be left with. In examples/router.runbook, step 3 comes to the same dead end as step 2, but may leave the firmware corrupt, so it says so.
 
 Two `needs` lines are two dead ends, whatever their actions are called. The rest of the report and the exit code are the same. With `--step`, `--short` changes nothing.
 
@@ -164,8 +165,8 @@ These are proved of the window (src/review.stet and src/punctual.stet, against s
 
 These are proved of `--short` (src/dead_ends.stet):
 
-- A dead end is shortened exactly when an earlier explanation of it has every line that's now to blame, and every value that the customer may now be left with. It's given the step number of the first such explanation.
-- So that explanation includes the customer's real state, and the line that's really to blame. It may also list values and lines that no longer apply. If its step explains the dead end twice, the proof covers just one of the two, and the report doesn't say which.
+- A dead end is shortened exactly when an earlier explanation of it has every line that's now to blame, and every value that the customer may now be left with. It's given the step and the rollback that were recorded with the first such explanation.
+- So that explanation includes the customer's real state, and the line that's really to blame. It may also list values and lines that no longer apply. That a reference's words lead to it, and to no other, is only tested.
 
 Two things are proved of reading the file:
 
@@ -179,7 +180,7 @@ The rest is only tested, mostly on random runbooks of up to eight facts and six 
 - That a title is refused exactly when it has a clause, however that's typed (src/titles.tests).
 - That the review lists nothing that can't happen, says "is" or "may be" rightly, and blames the right lines for a step's own unmet need. These are compared with a model that acts out every run of over two thousand runbooks. On the same runbooks, leaving out the checks that only confirm a certain value changes nothing in the report or in `--step`. Leaving out those that can't succeed only takes their unmet needs out of the review, so they're never blamed for a value.
 - The text. Every word of the report, with and without `--short`, and of `--step`, with its running totals, and the exit codes 0 and 1, are compared with what the model's runs call for. The messages for mistakes and the exit code 2 have examples.
-- That each explanation which `--short` refers to is really printed in full under that step, and that the rest of the report and the exit code don't change.
+- That each reference of `--short` fits exactly one explanation that's printed earlier, which has every line to blame and every value for the customer, and that the rest of the report and the exit code don't change.
 - That the checker ends and doesn't crash, which the proofs take for granted.
 
 ## Time and memory

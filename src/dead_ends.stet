@@ -35,8 +35,12 @@ fn details_of(stop: Stop) -> Set<Detail> {
   Set.of(blamed + left + [:stuck(need_line)])
 }
 
+// One rollback's part of the report. A dead end comes up there at most once.
+pub data Place { step_number: Int, rollback: RollbackKind }
+pub type RollbackKind = failure | back_out
+
 // A stop that was printed in full.
-data Explanation { step_number: Int, details: Set<Detail> }
+data Explanation { place: Place, details: Set<Detail> }
 
 pub type DeadEnds {
   // In the report's order.
@@ -59,21 +63,19 @@ spec fn is_listed(positions: Map<Detail, List<Size>>, detail: Detail, at: Size) 
 
 pub fn DeadEnds.new() -> DeadEnds { DeadEnds {} }
 
-// Returns the number of the first step that explained this stop. If none has, the caller has to
-// print it in full, since it's recorded as explained under `step_number`.
-pub fn DeadEnds.refer_or_record(edit self, stop: Stop, step_number: Int) -> Int? {
+// Returns the first place that explained this stop. If none has, the caller has to print it in
+// full, since it's recorded as explained at `place`.
+pub fn DeadEnds.refer_or_record(edit self, stop: Stop, place: Place) -> Place? {
   claim result
-    == (old @explanations).first_where(
-      earlier => earlier.details.has_all(details_of(stop))
-    )?.step_number
+    == (old @explanations).first_where(earlier => earlier.details.has_all(details_of(stop)))?.place
   claim if result is none {
-    @explanations == old @explanations + [Explanation { step_number, details: details_of(stop) }]
+    @explanations == old @explanations + [Explanation { place, details: details_of(stop) }]
   } else {
     @explanations == old @explanations
   }
 
   details = details_of(stop)
-  if @first_with(details) is some(at) { return @explanations[at].step_number }
+  if @first_with(details) is some(at) { return @explanations[at].place }
 
   for detail in details {
     invariant every done in details {
@@ -87,7 +89,7 @@ pub fn DeadEnds.refer_or_record(edit self, stop: Stop, step_number: Int) -> Int?
     @positions.get_or_insert(detail, []).push(@explanations.size)
   }
 
-  @explanations.push(Explanation { step_number, details })
+  @explanations.push(Explanation { place, details })
   none
 }
 

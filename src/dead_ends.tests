@@ -14,10 +14,14 @@ fn stop_at(line: Int, blamed: [Int] = [20], customer: [Str] = ["down"]) -> Stop 
   }
 }
 
-// What each stop refers to, if steps 1, 2, 3 and so on have one each.
+// The step that each stop refers to, if steps 1, 2, 3 and so on have one each.
 fn references(stops: [Stop]) -> List<Int?> {
   var dead_ends = DeadEnds(), found = List<Int?>()
-  for index, stop in stops { found.push(dead_ends.refer_or_record(stop, index + 1)) }
+  for index, stop in stops {
+    place = Place { step_number: index + 1, rollback: :failure }
+    found.push(dead_ends.refer_or_record(stop, place)?.step_number)
+  }
+
   found
 }
 

@@ -1,6 +1,6 @@
 // Writes a review for a person to read.
 
-import ./dead_ends { DeadEnds }
+import ./dead_ends { DeadEnds, Place, RollbackKind }
 import ./review { Review, StepReview, Verdict }
 import ./rollback { Outcome }
 import ./runbook { Fact, Runbook, Step, Window }
@@ -18,6 +18,11 @@ table label(verdict: Verdict) -> Str {
 table kept_for(purpose: Purpose) -> Str {
   :roll_back => "to roll back"
   :go_on     => "to go on"
+}
+
+table occasion(rollback: RollbackKind) -> Str {
+  :failure  => "if it fails"
+  :back_out => "if it is backed out"
 }
 
 pub fn report(book: Runbook, found: Review, is_short: Bool = false) -> Text {
@@ -89,16 +94,18 @@ fn add_times(edit out: Text, window: Window, slot: Slot) {
 fn add_outcomes(
   edit out: Text,
   facts: [Fact],
-  number: Int,
+  step_number: Int,
   found: StepReview,
   edit explained: DeadEnds?,
 ) {
   out.add("  If it fails: {wording.readings(facts, found.failure.before)}\n")
-  add_endings(edit out, facts, number, found.failure, edit explained)
+  failure = Place { step_number, rollback: :failure }
+  add_endings(edit out, facts, failure, found.failure, edit explained)
   if not found.back_out.restores_service() {
     out.add("  If it succeeds and is backed out: ")
     out.add("{wording.readings(facts, found.back_out.before)}\n")
-    add_endings(edit out, facts, number, found.back_out, edit explained)
+    back_out = Place { step_number, rollback: :back_out }
+    add_endings(edit out, facts, back_out, found.back_out, edit explained)
   }
 }
 
@@ -106,7 +113,7 @@ fn add_outcomes(
 fn add_endings(
   edit out: Text,
   facts: [Fact],
-  number: Int,
+  place: Place,
   outcome: Outcome,
   edit explained: DeadEnds?,
 ) {
@@ -114,8 +121,10 @@ fn add_endings(
     verb = if stop.unmet.is_certain { "gets" } else { "may get" }
     out.add("    {subject(index)} {verb} stuck at \"{stop.action_title}\"")
     if edit explained is some(dead_ends)
-        and dead_ends.refer_or_record(stop, number) is some(earlier) {
-      out.add(", as in step {earlier}.\n")
+        and dead_ends.refer_or_record(stop, place) is some(earlier) {
+      need = stop.unmet.need
+      out.add(" (line {need.line} needs {facts[need.fact].name}), ")
+      out.add("as in step {earlier.step_number} {occasion(earlier.rollback)}.\n")
       continue
     }
 
