@@ -74,8 +74,6 @@ pub proof fn there_is_time_to_call_it_off(
 
   claim index > 0 and review(book).steps[index - 1].verdict == :reversible
   claim called_off + spent.sum() <= close(times.window)
-
-  adds_up(spent, undo_actions(book.steps[..index]))
 }
 
 // Wherever "to roll back" gives way to "to go on", and nowhere else, there's a time to call it off.
