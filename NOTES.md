@@ -1,11 +1,14 @@
 # Notes
 
+## Open question
+- Should anything list the later unmet needs of a rollback that backs out of a step? The ticket adds "ALSO UNMET" to `--step`, which only walks through a failure, and an atomic step that fails doesn't run its own undo. So if the last step is atomic and its undo lacks two things, only the first is ever named. For now that stays, since the ticket changes nothing else.
+
 ## Rules that must always hold
 1. If a step is marked reversible, I can get back from it: whatever part of it was done, every rollback action has what it needs, and every protected fact ends as it started. That holds even after a check that can't succeed.
 2. If I can always get back from a step, it is marked reversible. There are no false alarms, even after a check that can't succeed.
 3. A runbook never passes if it can strand me before it has warned me.
 4. The state that is printed for a failure leaves out nothing that could happen to the customer.
-5. When a rollback depends on something that is gone, I'm told which action needs it and which line removed it, however often it was confirmed since. Beyond a certain dead end, it takes `--step` to be told.
+5. When a rollback depends on something that is gone, I'm told which action needs it and which line removed it, however often it was confirmed since. Beyond a certain dead end, only `--step` tells me, for the rollback that it walks through.
 6. Confirming something that was already certain never changes which line is blamed.
 7. A line that the checker doesn't understand is refused, and never skipped.
 8. A clause that I wrote in a title is refused, and never silently ignored. There, "takes" is only wording, and not a clause.

@@ -168,18 +168,20 @@ These are proved of `--short` (src/dead_ends.stet):
 - A dead end is shortened exactly when an earlier explanation of it has every line that's now to blame, and every value that the customer may now be left with. It's given the step and the rollback that were recorded with the first such explanation.
 - So that explanation includes the customer's real state, and the line that's really to blame. It may also list values and lines that no longer apply. That a reference's words lead to it, and to no other, is only tested.
 
-Two things are proved of reading the file:
+Three things are proved of reading the file:
 
 - No line is skipped. If a file is accepted, each line that isn't blank or a comment is somewhere in the runbook that's reviewed (src/parse.stet, against src/accounted.stet). That the line is read rightly and put under the right step is only tested. For `atomic` and `point of no return`, the proof only shows that some step has that mark.
 - If a runbook with a window is accepted, every step and rollback action has a time (src/parse.stet).
+- If a runbook is accepted, no step or rollback action in it needs or checks a fact below its own `sets` of that fact (src/parse.stet). That any other order is accepted, and which lines the refusal names, is only tested (src/order.tests).
 
-The rest is only tested, mostly on random runbooks of up to eight facts and six steps, with their lines in any order and layout (src/drafts.tests):
+The rest is only tested, mostly on random runbooks of up to eight facts and six steps, with their lines in any order and layout that's allowed (src/drafts.tests):
 
 - That a good runbook is accepted, and each line reaches the step or action that it's under, with the meaning that its author gave it, whatever odd spaces or invisible characters its equation has. That a line with a wrong word, equation, place, indentation or character, or a repeated value, is refused, and that the earliest such line is named.
 - That a missing `takes` is reported at the first title without one, and that a `takes` with no window is refused.
 - That a title is refused exactly when it has a clause, however that's typed (src/titles.tests).
 - That the review lists nothing that can't happen, says "is" or "may be" rightly, and blames the right lines for a step's own unmet need. These are compared with a model that acts out every run of over two thousand runbooks. On the same runbooks, leaving out the checks that only confirm a certain value changes nothing in the report or in `--step`. Leaving out those that can't succeed only takes their unmet needs out of the review, so they're never blamed for a value.
 - The text. Every word of the report, with and without `--short`, and of `--step`, with its running totals, and the exit codes 0 and 1, are compared with what the model's runs call for. The messages for mistakes and the exit code 2 have examples.
+- That "ALSO UNMET" lists just the dead ends that a technician would go on to meet, if they got past each in turn (src/walkthrough.tests).
 - That each reference of `--short` fits exactly one explanation that's printed earlier, which has every line to blame and every value for the customer, and that the rest of the report and the exit code don't change.
 - That the checker ends and doesn't crash, which the proofs take for granted.
 

@@ -45,6 +45,8 @@ None found.
 
 ### For the owner to decide
 
+Number 1 has since been changed, and a repeat with something new to say stays in full.
+
 Each of these was tried, and could be what you want. The likeliest to hurt someone come first.
 
 1. **"As in step N" can lead the reader to the wrong state.** Run this with `--short`:
@@ -94,6 +96,8 @@ Tried on the release build:
 None found.
 
 ### For the owner to decide
+
+Numbers 1, 2 and 3 have since been changed, and so has 5 for `--step`.
 
 Each of these was tried, and could be what you want. The likeliest to hurt someone come first. Numbers 2 to 6 each start from this runbook, which passes:
 
