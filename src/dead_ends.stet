@@ -7,7 +7,7 @@ import ./runs { Run, names, shows }
 
 // One thing that a stop says when it's printed in full. The same dead end can come up with another
 // line to blame, or with the customer in another state, and a reference mustn't hide either of
-// those (rules 4 and 5 in NOTES.md).
+// those (rules 3 and 4 in NOTES.md).
 type Detail =
   | stuck(need_line: Int)
   | blames(need_line: Int, line: Int)
