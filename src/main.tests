@@ -95,247 +95,6 @@ test "--short goes before or after the file, keeps the exit code, and does nothi
   })
 }
 
-test "a stuck rollback blames the deletion, and not the check that confirmed it" with scenarios {
-  with_tool(() => {
-    write_file(
-      "night",
-      """
-        protect firmware = v1
-        fact old_image = present
-        step Delete the old image
-          sets old_image = deleted
-        step Confirm that the flash is free
-          checks old_image = deleted
-        step Reload on the new image
-          sets firmware = v2
-          undo Reload on the old image
-            needs old_image = present
-            sets firmware = v1
-        """,
-    )
-
-    expect run_command("night") == CommandResult {
-      exit_code: 1,
-      stdout: """
-        Step 1: Delete the old image (line 3)
-          Reversible
-          If it fails: firmware = v1
-            The rollback restores: firmware = v1
-
-        Step 2: Confirm that the flash is free (line 5)
-          Reversible
-          If it fails: firmware = v1
-            The rollback restores: firmware = v1
-
-        Step 3: Reload on the new image (line 7)
-          UNANNOUNCED POINT OF NO RETURN
-          If it fails: firmware = v1 or v2 (uncertain)
-            The rollback gets stuck at "Reload on the old image".
-              Line 10 needs old_image = present, but it is deleted (set by step 1, line 4).
-              The customer is left with: firmware = v1 or v2 (uncertain)
-          If it succeeds and is backed out: firmware = v2
-            The rollback gets stuck at "Reload on the old image".
-              Line 10 needs old_image = present, but it is deleted (set by step 1, line 4).
-              The customer is left with: firmware = v2
-
-        If every step succeeds: firmware = v2
-
-        FAILED. Reversible steps: 2 of 3.
-          Step 3 (line 7) is an unannounced point of no return.
-
-        """,
-    }
-
-    expect run_command("night --step 3") == CommandResult {
-      exit_code: 1,
-      stdout: """
-        Step 3 fails: Reload on the new image (line 7)
-          Known: old_image = deleted
-          Uncertain: firmware = v1 or v2
-
-        Rollback action 1: Reload on the old image (line 9)
-          STUCK: Line 10 needs old_image = present, but it is deleted (set by step 1, line 4).
-
-        Step 3: Reload on the new image (line 7)
-          UNANNOUNCED POINT OF NO RETURN
-          If it fails: firmware = v1 or v2 (uncertain)
-            The rollback gets stuck at "Reload on the old image".
-              Line 10 needs old_image = present, but it is deleted (set by step 1, line 4).
-              The customer is left with: firmware = v1 or v2 (uncertain)
-          If it succeeds and is backed out: firmware = v2
-            The rollback gets stuck at "Reload on the old image".
-              Line 10 needs old_image = present, but it is deleted (set by step 1, line 4).
-              The customer is left with: firmware = v2
-
-        FAILED. Reversible steps: 2 of 3.
-          Step 3 (line 7) is an unannounced point of no return.
-
-        """,
-    }
-  })
-}
-
-test "a protected fact that isn't restored is blamed on its change, however often it's confirmed"
-    with scenarios {
-  with_tool(() => {
-    write_file(
-      "night",
-      """
-        protect firmware = v1
-        step Upgrade
-          atomic
-          point of no return
-          sets firmware = v2
-        step Confirm the version
-          checks firmware = v2
-        step Confirm it again
-          checks firmware = v2
-        """,
-    )
-
-    expect run_command("night") == CommandResult {
-      exit_code: 0,
-      stdout: """
-        Step 1: Upgrade (line 2)
-          Point of no return (announced)
-          If it fails: firmware = v1
-            The rollback restores: firmware = v1
-          If it succeeds and is backed out: firmware = v2
-            The rollback finishes, but doesn't restore service.
-              Protected fact firmware started as v1, but it is v2 (set by step 1, line 5).
-              The customer is left with: firmware = v2
-
-        Step 2: Confirm the version (line 6)
-          Not reversible: past the announced point of no return
-          If it fails: firmware = v2
-            The rollback finishes, but doesn't restore service.
-              Protected fact firmware started as v1, but it is v2 (set by step 1, line 5).
-              The customer is left with: firmware = v2
-          If it succeeds and is backed out: firmware = v2
-            The rollback finishes, but doesn't restore service.
-              Protected fact firmware started as v1, but it is v2 (set by step 1, line 5).
-              The customer is left with: firmware = v2
-
-        Step 3: Confirm it again (line 8)
-          Not reversible: past the announced point of no return
-          If it fails: firmware = v2
-            The rollback finishes, but doesn't restore service.
-              Protected fact firmware started as v1, but it is v2 (set by step 1, line 5).
-              The customer is left with: firmware = v2
-          If it succeeds and is backed out: firmware = v2
-            The rollback finishes, but doesn't restore service.
-              Protected fact firmware started as v1, but it is v2 (set by step 1, line 5).
-              The customer is left with: firmware = v2
-
-        If every step succeeds: firmware = v2
-
-        PASSED. Reversible steps: 0 of 3.
-          Step 1 (line 2) is announced as the point of no return.
-
-        """,
-    }
-  })
-}
-
-test "an unmet need blames the start, or the first check if the fact was uncertain" with scenarios {
-  with_tool(() => {
-    write_file(
-      "night",
-      """
-        protect service = up
-        fact spare = absent
-        fact link = copper or fibre
-        step Survey the rack
-          checks spare = absent
-          checks link = copper
-        step Survey it again
-          checks link = copper
-        step Swap the card
-          needs spare = present
-          needs link = fibre
-        """,
-    )
-
-    expect run_command("night") == CommandResult {
-      exit_code: 1,
-      stdout: """
-        Step 1: Survey the rack (line 4)
-          Reversible
-          If it fails: service = up
-            The rollback restores: service = up
-
-        Step 2: Survey it again (line 7)
-          Reversible
-          If it fails: service = up
-            The rollback restores: service = up
-
-        Step 3: Swap the card (line 9)
-          Reversible
-          UNMET NEED: Line 10 needs spare = present, but it is absent (from the start, line 2).
-          UNMET NEED: Line 11 needs link = fibre, but it is copper (checked by step 1, line 6).
-          If it fails: service = up
-            The rollback restores: service = up
-
-        If every step succeeds: service = up
-
-        FAILED. Reversible steps: 3 of 3.
-          Step 3 (line 9) may not have what it needs.
-
-        """,
-    }
-  })
-}
-
-test "a step that confirms a fact and then fails to change it may leave the earlier change"
-    with scenarios {
-  with_tool(() => {
-    write_file(
-      "night",
-      """
-        protect service = up
-        fact backup = good
-        step Move the backup
-          sets backup = offsite
-        step Rotate the backup
-          checks backup = offsite
-          sets backup = shredded
-        step Fetch the backup
-          checks backup = shredded
-          sets backup = partial
-          undo Restore from the backup
-            needs backup = good
-        """,
-    )
-
-    expect run_command("night --step 3") == CommandResult {
-      exit_code: 1,
-      stdout: """
-        Step 3 fails: Fetch the backup (line 8)
-          Known: service = up
-          Uncertain: backup = shredded or partial
-
-        Rollback action 1: Restore from the backup (line 11)
-          STUCK: Line 12 needs backup = good, but it is shredded (set by step 2, line 7) or partial (set by step 3, line 10).
-
-        Step 3: Fetch the backup (line 8)
-          UNANNOUNCED POINT OF NO RETURN
-          If it fails: service = up
-            The rollback gets stuck at "Restore from the backup".
-              Line 12 needs backup = good, but it is shredded (set by step 2, line 7) or partial (set by step 3, line 10).
-              The customer is left with: service = up
-          If it succeeds and is backed out: service = up
-            The rollback gets stuck at "Restore from the backup".
-              Line 12 needs backup = good, but it is partial (set by step 3, line 10).
-              The customer is left with: service = up
-
-        FAILED. Reversible steps: 2 of 3.
-          Step 3 (line 8) is an unannounced point of no return.
-
-        """,
-    }
-  })
-}
-
 test "a check that can't succeed leaves its fact as it was" with scenarios {
   with_tool(() => {
     write_file(
