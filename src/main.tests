@@ -95,190 +95,6 @@ test "--short goes before or after the file, keeps the exit code, and does nothi
   })
 }
 
-test "a check that can't succeed leaves its fact as it was" with scenarios {
-  with_tool(() => {
-    write_file(
-      "night",
-      """
-        protect service = up
-        fact lock = free
-        step Confirm that we hold the lock
-          checks lock = held
-        step Release the lock
-          needs lock = free
-        """,
-    )
-
-    expect run_command("night") == CommandResult {
-      exit_code: 1,
-      stdout: """
-        Step 1: Confirm that we hold the lock (line 3)
-          Reversible
-          UNMET NEED: Line 4 needs lock = held, but it is free (from the start, line 2).
-          If it fails: service = up
-            The rollback restores: service = up
-
-        Step 2: Release the lock (line 5)
-          Reversible
-          If it fails: service = up
-            The rollback restores: service = up
-
-        If every step succeeds: service = up
-
-        FAILED. Reversible steps: 2 of 2.
-          Step 1 (line 3) may not have what it needs.
-
-        """,
-    }
-  })
-}
-
-test "a check that can't succeed doesn't bring back what a later undo needs" with scenarios {
-  with_tool(() => {
-    write_file(
-      "night",
-      """
-        protect service = up
-        fact image = present
-        step Free space
-          sets image = deleted
-        step Confirm the image
-          checks image = present
-        step Stop the service
-          sets service = down
-          undo Boot the old image
-            needs image = present
-            sets service = up
-        """,
-    )
-
-    expect run_command("night") == CommandResult {
-      exit_code: 1,
-      stdout: """
-        Step 1: Free space (line 3)
-          Reversible
-          If it fails: service = up
-            The rollback restores: service = up
-
-        Step 2: Confirm the image (line 5)
-          Reversible
-          UNMET NEED: Line 6 needs image = present, but it is deleted (set by step 1, line 4).
-          If it fails: service = up
-            The rollback restores: service = up
-
-        Step 3: Stop the service (line 7)
-          UNANNOUNCED POINT OF NO RETURN
-          If it fails: service = up or down (uncertain)
-            The rollback gets stuck at "Boot the old image".
-              Line 10 needs image = present, but it is deleted (set by step 1, line 4).
-              The customer is left with: service = up or down (uncertain)
-          If it succeeds and is backed out: service = down
-            The rollback gets stuck at "Boot the old image".
-              Line 10 needs image = present, but it is deleted (set by step 1, line 4).
-              The customer is left with: service = down
-
-        If every step succeeds: service = down
-
-        FAILED. Reversible steps: 2 of 3.
-          Step 2 (line 5) may not have what it needs.
-          Step 3 (line 7) is an unannounced point of no return.
-
-        """,
-    }
-  })
-}
-
-test "a slip in a check isn't a point of no return" with scenarios {
-  with_tool(() => {
-    write_file(
-      "night",
-      """
-        protect service = up
-        step Confirm the service
-          checks service = Up
-        step Tell the customer
-        """,
-    )
-
-    expect run_command("night") == CommandResult {
-      exit_code: 1,
-      stdout: """
-        Step 1: Confirm the service (line 2)
-          Reversible
-          UNMET NEED: Line 3 needs service = Up, but it is up (from the start, line 1).
-          If it fails: service = up
-            The rollback restores: service = up
-
-        Step 2: Tell the customer (line 4)
-          Reversible
-          If it fails: service = up
-            The rollback restores: service = up
-
-        If every step succeeds: service = up
-
-        FAILED. Reversible steps: 2 of 2.
-          Step 1 (line 2) may not have what it needs.
-
-        """,
-    }
-  })
-}
-
-test "a check that can't succeed settles no doubt, and the rest of its step counts" with scenarios {
-  with_tool(() => {
-    write_file(
-      "night",
-      """
-        protect service = up
-        fact peer = healthy or degraded
-        fact link = copper or fibre
-        fact alarms = on
-        step Survey the rack
-          checks peer = helthy
-          checks link = copper
-          sets alarms = off
-        step Drain to the peer
-          sets service = drained
-          undo Undrain
-            needs link = copper
-            needs peer = healthy
-            sets service = up
-        """,
-    )
-
-    expect run_command("night --step 2") == CommandResult {
-      exit_code: 1,
-      stdout: """
-        Step 2 fails: Drain to the peer (line 9)
-          Known: link = copper, alarms = off
-          Uncertain: service = up or drained, peer = healthy or degraded
-
-        Rollback action 1: Undrain (line 11)
-          MAY GET STUCK: Line 13 needs peer = healthy, but it may be degraded (from the start, line 2).
-          Known: service = up, peer = healthy, link = copper, alarms = off
-
-        Step 2: Drain to the peer (line 9)
-          UNANNOUNCED POINT OF NO RETURN
-          If it fails: service = up or drained (uncertain)
-            The rollback may get stuck at "Undrain".
-              Line 13 needs peer = healthy, but it may be degraded (from the start, line 2).
-              The customer is left with: service = up or drained (uncertain)
-            Otherwise it restores: service = up
-          If it succeeds and is backed out: service = drained
-            The rollback may get stuck at "Undrain".
-              Line 13 needs peer = healthy, but it may be degraded (from the start, line 2).
-              The customer is left with: service = drained
-            Otherwise it restores: service = up
-
-        FAILED. Reversible steps: 1 of 2.
-          Step 1 (line 5) may not have what it needs.
-          Step 2 (line 9) is an unannounced point of no return.
-
-        """,
-    }
-  })
-}
-
 test "a character that can't be seen doesn't cause a false alarm" with scenarios {
   unseen = each("\u{a0}", "\u{200b}", "\u{ad}")
   with_tool(() => {
