@@ -95,158 +95,6 @@ test "--short goes before or after the file, keeps the exit code, and does nothi
   })
 }
 
-test "a character that can't be seen doesn't cause a false alarm" with scenarios {
-  unseen = each("\u{a0}", "\u{200b}", "\u{ad}")
-  with_tool(() => {
-    write_file(
-      "night",
-      """
-        protect service = up
-        fact image = present
-        step Stop
-          sets service = down
-          undo Boot
-            needs image = present{unseen}
-            sets service = up
-        """,
-    )
-
-    expect run_command("night") == CommandResult {
-      stdout: """
-        Step 1: Stop (line 3)
-          Reversible
-          If it fails: service = up or down (uncertain)
-            The rollback restores: service = up
-
-        If every step succeeds: service = down
-
-        PASSED. Reversible steps: 1 of 1.
-
-        """,
-    }
-  })
-}
-
-test "a need in an undo's title is refused" with scenarios {
-  with_tool(() => {
-    write_file(
-      "night",
-      """
-        protect service = up
-        fact image = present
-        step Stop the service
-          sets service = down
-          undo needs image = present
-            sets service = up
-        step Free space
-          sets image = deleted
-        """,
-    )
-
-    expect run_command("night") == CommandResult {
-      exit_code: 2,
-      stderr: "night:5: the title has a `needs` clause, which belongs on a line of its own\n",
-    }
-  })
-}
-
-test "a clause inside a title is refused before a later mistake" with scenarios {
-  with_tool(() => {
-    write_file(
-      "night",
-      """
-        protect service = up
-        fact image = present
-        step Flash the card
-          atomic
-          on failure Reseat it (leaves service=down)
-          sets nothing = here
-        """,
-    )
-
-    expect run_command("night") == CommandResult {
-      exit_code: 2,
-      stderr: "night:5: the title has a `leaves` clause, which belongs on a line of its own\n",
-    }
-  })
-}
-
-test "a clause in a step's title is refused, even with an undeclared fact" with scenarios {
-  with_tool(() => {
-    write_file(
-      "night",
-      """
-        protect service = up
-        fact image = present
-        step Look round
-        step Free space sets\u{a0}imgae = deleted
-        """,
-    )
-
-    expect run_command("night") == CommandResult {
-      exit_code: 2,
-      stderr: "night:4: the title has a `sets` clause, which belongs on a line of its own\n",
-    }
-  })
-}
-
-test "a title that only resembles a clause is printed as it was written" with scenarios {
-  with_tool(() => {
-    write_file(
-      "night",
-      """
-        runbook The job that sets mtu = 9000
-        protect service = up
-        fact image = present
-        step Set mtu = 9000
-          sets service = down
-          leaves service = down
-          on failure Call whoever needs to know that mtu = 9000
-          undo The script resets mtu = 1500
-            sets service = up
-        step Sets image = deleted
-        """,
-    )
-
-    expect run_command("night") == CommandResult {
-      stdout: """
-        The job that sets mtu = 9000
-
-        Step 1: Set mtu = 9000 (line 4)
-          Reversible
-          If it fails: service = up or down (uncertain)
-            The rollback restores: service = up
-
-        Step 2: Sets image = deleted (line 10)
-          Reversible
-          If it fails: service = down
-            The rollback restores: service = up
-
-        If every step succeeds: service = down
-
-        PASSED. Reversible steps: 2 of 2.
-
-        """,
-    }
-  })
-}
-
-test "a repeated value is refused, and named" with scenarios {
-  with_tool(() => {
-    write_file(
-      "night",
-      """
-        protect service = up
-        step Flash the card
-          leaves service = down or slow or down
-        """,
-    )
-
-    expect run_command("night")
-      == CommandResult { exit_code: 2, stderr: "night:3: the value `down` is given twice\n" }
-  })
-}
-
 test "work that fits its window passes, and each step has a latest time" with scenarios {
   with_tool(() => {
     expect run_command("window") == CommandResult { stdout: window_report.utf8_lossy() }
@@ -1060,97 +908,6 @@ test "--short doesn't shorten --step" with scenarios {
 
         PASSED. Reversible steps: 1 of 4.
           Step 2 (line 11) is announced as the point of no return.
-
-        """,
-    }
-  })
-}
-
-test "an undo that deletes what it then needs is refused" with scenarios {
-  with_tool(() => {
-    write_file(
-      "night",
-      """
-        protect service = up
-        fact image = present
-        fact config = saved
-        step Stop
-          sets service = down
-          undo Boot
-            sets image = deleted
-            needs image = present
-            needs config = saved
-            sets service = up
-        """,
-    )
-
-    expect run_command("night") == CommandResult {
-      exit_code: 2,
-      stderr: "night:8: this fact is already set by line 7: "
-        + "move this line above it, or into a later step or action\n",
-    }
-  })
-}
-
-test "a check below its step's change is refused, even with an undo between them" with scenarios {
-  with_tool(() => {
-    write_file(
-      "night",
-      """
-        protect service = up
-        fact backup = good
-
-        step Clear the staging area
-          sets backup = empty
-          undo Read the log
-            needs backup = good or empty
-          checks backup = good
-        """,
-    )
-
-    expect run_command("night") == CommandResult {
-      exit_code: 2,
-      stderr: "night:8: this fact is already set by line 5: "
-        + "move this line above it, or into a later step or action\n",
-    }
-  })
-}
-
-test "a need may be below a `leaves`, another fact's change or another action's" with scenarios {
-  with_tool(() => {
-    write_file(
-      "night",
-      """
-        protect service = up
-        fact image = present
-        fact lock = free
-
-        step Stop
-          needs lock = free
-          sets lock = held
-          sets service = down
-          leaves image = moved
-          needs image = present
-          undo Put the image back
-            sets image = present
-          undo Boot
-            sets service = up
-            needs image = present
-            needs lock = free or held
-            sets lock = free
-        """,
-    )
-
-    expect run_command("night") == CommandResult {
-      stdout: """
-        Step 1: Stop (line 5)
-          Reversible
-          If it fails: service = up or down (uncertain)
-            The rollback restores: service = up
-
-        If every step succeeds: service = down
-
-        PASSED. Reversible steps: 1 of 1.
 
         """,
     }

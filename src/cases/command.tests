@@ -24,6 +24,11 @@ pub fn recorded(name: Str, exit_code: Int) -> CommandResult {
   CommandResult { exit_code, stdout: stdout.utf8_lossy() }
 }
 
+// A run that prints just this mistake.
+pub fn refused(message: Str) -> CommandResult {
+  CommandResult { exit_code: 2, stderr: "{message}\n" }
+}
+
 // Every line that was printed, without its indentation.
 pub fn lines(printed: CommandResult) -> List<Text> {
   printed.stdout.lines().map(line => "{line.trim()}")
