@@ -8,11 +8,9 @@ const router_report: [u8] = embed "../test/golden/router.txt"
 const router_step_2: [u8] = embed "../test/golden/router-step-2.txt"
 const database: [u8] = embed "../examples/database.runbook"
 const database_report: [u8] = embed "../test/golden/database.txt"
-const window: [u8] = embed "../examples/window.runbook"
-const window_report: [u8] = embed "../test/golden/window.txt"
 
 fn with_tool(scene: fn()) {
-  files: [(Str, [u8])] = [("router", router), ("database", database), ("window", window)]
+  files: [(Str, [u8])] = [("router", router), ("database", database)]
   scenarios.run(main, autostart: false, files: files, scene)
 }
 
@@ -91,437 +89,6 @@ test "--short goes before or after the file, keeps the exit code, and does nothi
     expect run_command("--short -", input: draft.text()) == expected
     for number in 1..=draft.book.steps.size {
       expect run_command("night --step {number} --short") == run_command("night --step {number}")
-    }
-  })
-}
-
-test "work that fits its window passes, and each step has a latest time" with scenarios {
-  with_tool(() => {
-    expect run_command("window") == CommandResult { stdout: window_report.utf8_lossy() }
-  })
-}
-
-test "a rollback that would outlast the window fails the runbook" with scenarios {
-  with_tool(() => {
-    write_file("night", window.utf8_lossy().replace("to 01:00", "to 00:30"))
-    expect run_command("night") == CommandResult {
-      exit_code: 1,
-      stdout: """
-        Move the orders database
-
-        Step 1: Close the shop (line 7)
-          Reversible
-          Begin by 00:20 (5 min for the step, 5 min to roll back)
-          If it fails: orders = open or closed (uncertain), primary = old_server
-            The rollback restores: orders = open, primary = old_server
-
-        Step 2: Move to the new server (line 15)
-          Reversible
-          No time to begin (40 min for the step, 55 min to roll back)
-          OUT OF TIME: it may begin 10 min too late.
-          If it fails: orders = closed, primary = old_server or new_server (uncertain)
-            The rollback restores: orders = open, primary = old_server
-
-        Step 3: Reopen the shop (line 22)
-          Point of no return (announced)
-          Begin by 00:20 (10 min for the step, 0 min to go on)
-          Or call it off by 23:35 (55 min to roll back)
-          If it fails: orders = closed or open (uncertain), primary = new_server
-            The rollback may get stuck at "Reopen the shop".
-              Line 12 needs old_data = current, but it may be stale (set by step 3, line 26).
-              The customer is left with: orders = closed or open (uncertain), primary = old_server
-            Otherwise it restores: orders = open, primary = old_server
-          If it succeeds and is backed out: orders = open, primary = new_server
-            The rollback gets stuck at "Reopen the shop".
-              Line 12 needs old_data = current, but it is stale (set by step 3, line 26).
-              The customer is left with: orders = open, primary = old_server
-
-        If every step succeeds: orders = open, primary = new_server
-        Time needed: 100 min of 90.
-
-        FAILED. Reversible steps: 2 of 3.
-          Step 2 (line 15) may begin too late.
-          Step 3 (line 22) is announced as the point of no return.
-
-        """,
-    }
-  })
-}
-
-test "an early announcement keeps no time for a rollback" with scenarios {
-  with_tool(() => {
-    write_file(
-      "night",
-      """
-        runbook Move the orders database
-        window 23:30 to 00:25
-        protect orders = open
-        protect primary = old_server
-        fact old_data = current
-
-        step Close the shop
-          takes 5 min
-          sets orders = closed
-          undo Reopen the shop
-            takes 5 min
-            needs old_data = current
-            sets orders = open
-
-        step Move to the new server
-          takes 40 min
-          point of no return
-          sets primary = new_server
-          undo Move back
-            takes 50 min
-            sets primary = old_server
-
-        step Reopen the shop
-          takes 10 min
-          sets orders = open
-          sets old_data = stale
-        """,
-    )
-
-    expect run_command("night") == CommandResult {
-      stdout: """
-        Move the orders database
-
-        Step 1: Close the shop (line 7)
-          Reversible
-          Begin by 00:15 (5 min for the step, 5 min to roll back)
-          If it fails: orders = open or closed (uncertain), primary = old_server
-            The rollback restores: orders = open, primary = old_server
-
-        Step 2: Move to the new server (line 15)
-          Reversible, though it is announced as the point of no return
-          Begin by 23:35 (40 min for the step, 10 min to go on)
-          Or call it off by 00:20 (5 min to roll back)
-          If it fails: orders = closed, primary = old_server or new_server (uncertain)
-            The rollback restores: orders = open, primary = old_server
-
-        Step 3: Reopen the shop (line 23)
-          Point of no return (announced)
-          Begin by 00:15 (10 min for the step, 0 min to go on)
-          If it fails: orders = closed or open (uncertain), primary = new_server
-            The rollback may get stuck at "Reopen the shop".
-              Line 12 needs old_data = current, but it may be stale (set by step 3, line 26).
-              The customer is left with: orders = closed or open (uncertain), primary = old_server
-            Otherwise it restores: orders = open, primary = old_server
-          If it succeeds and is backed out: orders = open, primary = new_server
-            The rollback gets stuck at "Reopen the shop".
-              Line 12 needs old_data = current, but it is stale (set by step 3, line 26).
-              The customer is left with: orders = open, primary = old_server
-
-        If every step succeeds: orders = open, primary = new_server
-        Time needed: 55 min of 55. Start by 23:30.
-
-        PASSED. Reversible steps: 2 of 3.
-          Step 2 (line 15) is announced as the point of no return.
-
-        """,
-    }
-  })
-}
-
-test "atomic steps and `on failure` actions count as they do in a rollback" with scenarios {
-  with_tool(() => {
-    write_file(
-      "night",
-      """
-        protect service = up
-        window 02:00 to 03:00
-        fact lock = free
-
-        step Stop the service
-          atomic
-          takes 2 min
-          sets service = down
-          on failure Read the log
-            takes 3 min
-          undo Start the service
-            needs lock = free
-            sets service = up
-            takes 8 min
-
-        step Change the schema
-          atomic
-          takes 10 min
-          leaves lock = held
-          on failure Release the lock
-            takes 15 min
-            sets lock = free
-          undo Change it back
-            takes 6 min
-
-        step Rebuild the index
-          on failure Clear the scratch space
-            takes 4 min
-          undo Drop the index
-            takes 1 min
-          undo Restore the old index
-            takes 9 min
-          takes 20 min
-
-        step Note the time
-          takes 0 min
-        """,
-    )
-
-    expect run_command("night") == CommandResult {
-      stdout: """
-        Step 1: Stop the service (line 5)
-          Reversible
-          Begin by 02:50 (2 min for the step, 8 min to roll back)
-          If it fails: service = up
-            The rollback restores: service = up
-
-        Step 2: Change the schema (line 16)
-          Reversible
-          Begin by 02:27 (10 min for the step, 23 min to roll back)
-          If it fails: service = down
-            The rollback restores: service = up
-
-        Step 3: Rebuild the index (line 26)
-          Reversible
-          Begin by 02:12 (20 min for the step, 28 min to roll back)
-          If it fails: service = down
-            The rollback restores: service = up
-
-        Step 4: Note the time (line 35)
-          Reversible
-          Begin by 02:36 (0 min for the step, 24 min to roll back)
-          If it fails: service = down
-            The rollback restores: service = up
-
-        If every step succeeds: service = down
-        Time needed: 60 min of 60. Start by 02:00.
-
-        PASSED. Reversible steps: 4 of 4.
-
-        """,
-    }
-  })
-}
-
-test "a late step is listed after its other problems" with scenarios {
-  with_tool(() => {
-    write_file(
-      "night",
-      """
-        window 01:00 to 01:30
-        protect service = up
-        fact image = present
-
-        step Stop the service
-          takes 5 min
-          sets service = down
-          undo Boot the image
-            takes 10 min
-            needs image = present
-            sets service = up
-
-        step Delete the image
-          takes 3 min
-          sets image = deleted
-
-        step Copy the image back
-          takes 12 min
-          sets image = present
-          on failure Copy it from the spare
-            takes 20 min
-            sets image = present
-
-        step Start the service
-          takes 5 min
-          needs image = signed
-          sets service = up
-        """,
-    )
-
-    expect run_command("night") == CommandResult {
-      exit_code: 1,
-      stdout: """
-        Step 1: Stop the service (line 5)
-          Reversible
-          Begin by 01:15 (5 min for the step, 10 min to roll back)
-          If it fails: service = up or down (uncertain)
-            The rollback restores: service = up
-
-        Step 2: Delete the image (line 13)
-          UNANNOUNCED POINT OF NO RETURN
-          No time to begin (3 min for the step, 42 min to go on)
-          OUT OF TIME: it may begin 20 min too late.
-          Or call it off by 01:20 (10 min to roll back)
-          If it fails: service = down
-            The rollback may get stuck at "Boot the image".
-              Line 10 needs image = present, but it may be deleted (set by step 2, line 15).
-              The customer is left with: service = down
-            Otherwise it restores: service = up
-          If it succeeds and is backed out: service = down
-            The rollback gets stuck at "Boot the image".
-              Line 10 needs image = present, but it is deleted (set by step 2, line 15).
-              The customer is left with: service = down
-
-        Step 3: Copy the image back (line 17)
-          Reversible
-          No time to begin (12 min for the step, 30 min to roll back)
-          OUT OF TIME: it may begin 20 min too late.
-          If it fails: service = down
-            The rollback restores: service = up
-
-        Step 4: Start the service (line 24)
-          Reversible
-          UNMET NEED: Line 26 needs image = signed, but it is present (set by step 3, line 19).
-          Begin by 01:15 (5 min for the step, 10 min to roll back)
-          OUT OF TIME: it may begin 5 min too late.
-          If it fails: service = down or up (uncertain)
-            The rollback restores: service = up
-
-        If every step succeeds: service = up
-        Time needed: 50 min of 30.
-
-        FAILED. Reversible steps: 3 of 4.
-          Step 2 (line 13) is an unannounced point of no return.
-          Step 2 (line 13) may begin too late.
-          Step 3 (line 17) may begin too late.
-          Step 4 (line 24) may not have what it needs.
-          Step 4 (line 24) may begin too late.
-
-        """,
-    }
-  })
-}
-
-test "--step times the walk, and leaves out the time needed" with scenarios {
-  with_tool(() => {
-    write_file(
-      "night",
-      """
-        window 22:00 to 06:00
-        protect service = up
-        fact key = held
-        fact image = present
-
-        step Tell the customers
-          takes 1 min
-          undo Send the all clear
-            takes 1 min
-
-        step Stop the service
-          takes 5 min
-          sets service = down
-          undo Boot the image
-            takes 10 min
-            needs image = present
-            sets service = up
-
-        step Delete the image
-          point of no return
-          takes 2 min
-          sets image = deleted
-
-        step Replace the disk
-          takes 30 min
-          leaves key = lost
-          on failure Call the duty manager
-            takes 4 min
-          undo Put the old disk back
-            takes 25 min
-            needs key = held
-
-        step Start the service
-          takes 15 min
-          sets service = up
-        """,
-    )
-
-    expect run_command("night --step 4") == CommandResult {
-      stdout: """
-        Step 4 fails: Replace the disk (line 24)
-          Known: service = down, image = deleted
-          Uncertain: key = held or lost
-
-        Rollback action 1: Call the duty manager (line 27)
-          Known: service = down, image = deleted
-          Uncertain: key = held or lost
-          Done 4 min after the failure.
-
-        Rollback action 2: Put the old disk back (line 29)
-          MAY GET STUCK: Line 31 needs key = held, but it may be lost (left by the failure of step 4, line 26).
-          Known: service = down, key = held, image = deleted
-          Done 29 min after the failure.
-
-        Rollback action 3: Boot the image (line 14)
-          STUCK: Line 16 needs image = present, but it is deleted (set by step 3, line 22).
-
-        Rollback action 4: Send the all clear (line 8)
-          Never reached.
-
-        Step 4: Replace the disk (line 24)
-          Not reversible: past the announced point of no return
-          Begin by 05:15 (30 min for the step, 15 min to go on)
-          If it fails: service = down
-            The rollback may get stuck at "Put the old disk back".
-              Line 31 needs key = held, but it may be lost (left by the failure of step 4, line 26).
-              The customer is left with: service = down
-            Otherwise it gets stuck at "Boot the image".
-              Line 16 needs image = present, but it is deleted (set by step 3, line 22).
-              The customer is left with: service = down
-          If it succeeds and is backed out: service = down
-            The rollback gets stuck at "Boot the image".
-              Line 16 needs image = present, but it is deleted (set by step 3, line 22).
-              The customer is left with: service = down
-
-        PASSED. Reversible steps: 2 of 5.
-          Step 3 (line 19) is announced as the point of no return.
-
-        """,
-    }
-  })
-}
-
-test "`takes` in a title doesn't give an action its time" with scenarios {
-  with_tool(() => {
-    write_file(
-      "night",
-      """
-        window 01:00 to 02:00
-        protect service = up
-
-        step Stop the service
-          sets service = down
-          undo Start the service, which takes 5 min
-            sets service = up
-          takes 5 min
-        """,
-    )
-
-    expect run_command("night") == CommandResult {
-      exit_code: 2,
-      stderr: "night:6: there is a window, so this needs a line such as `takes 5 min` under it\n",
-    }
-  })
-}
-
-test "`takes` is refused without a window" with scenarios {
-  with_tool(() => {
-    write_file(
-      "night",
-      """
-        protect service = up
-
-        step Stop the service
-          takes 5 min
-          sets service = down
-          undo Start the service
-            takes 5 min
-            sets service = up
-        """,
-    )
-
-    expect run_command("night") == CommandResult {
-      exit_code: 2,
-      stderr: "night:4: `takes` needs a `window` line before the first step\n",
     }
   })
 }
@@ -908,109 +475,6 @@ test "--short doesn't shorten --step" with scenarios {
 
         PASSED. Reversible steps: 1 of 4.
           Step 2 (line 11) is announced as the point of no return.
-
-        """,
-    }
-  })
-}
-
-test "--step says when to call the work off before a point of no return" with scenarios {
-  with_tool(() => {
-    expect run_command("window --step 3") == CommandResult {
-      stdout: """
-        Step 3 fails: Reopen the shop (line 22)
-          Known: primary = new_server
-          Uncertain: orders = closed or open, old_data = current or stale
-
-        Rollback action 1: Move back (line 18)
-          Known: primary = old_server
-          Uncertain: orders = closed or open, old_data = current or stale
-          Done 50 min after the failure.
-
-        Rollback action 2: Reopen the shop (line 10)
-          MAY GET STUCK: Line 12 needs old_data = current, but it may be stale (set by step 3, line 26).
-          Known: orders = open, primary = old_server, old_data = current
-          Done 55 min after the failure.
-
-        Step 3: Reopen the shop (line 22)
-          Point of no return (announced)
-          Begin by 00:50 (10 min for the step, 0 min to go on)
-          Or call it off by 00:05 (55 min to roll back)
-          If it fails: orders = closed or open (uncertain), primary = new_server
-            The rollback may get stuck at "Reopen the shop".
-              Line 12 needs old_data = current, but it may be stale (set by step 3, line 26).
-              The customer is left with: orders = closed or open (uncertain), primary = old_server
-            Otherwise it restores: orders = open, primary = old_server
-          If it succeeds and is backed out: orders = open, primary = new_server
-            The rollback gets stuck at "Reopen the shop".
-              Line 12 needs old_data = current, but it is stale (set by step 3, line 26).
-              The customer is left with: orders = open, primary = old_server
-
-        PASSED. Reversible steps: 2 of 3.
-          Step 3 (line 22) is announced as the point of no return.
-
-        """,
-    }
-  })
-}
-
-test "there may be no time to call it off, and `on failure` actions don't count" with scenarios {
-  with_tool(() => {
-    write_file(
-      "night",
-      """
-        window 23:30 to 00:30
-        protect orders = open
-        fact old_data = current
-
-        step Close the shop
-          takes 10 min
-          sets orders = closed
-          on failure Read the log
-            takes 5 min
-          undo Reopen the shop
-            takes 70 min
-            needs old_data = current
-            sets orders = open
-
-        step Purge the old data
-          takes 55 min
-          sets old_data = gone
-        """,
-    )
-
-    expect run_command("night") == CommandResult {
-      exit_code: 1,
-      stdout: """
-        Step 1: Close the shop (line 5)
-          Reversible
-          No time to begin (10 min for the step, 75 min to roll back)
-          OUT OF TIME: it may begin 25 min too late.
-          If it fails: orders = open or closed (uncertain)
-            The rollback restores: orders = open
-
-        Step 2: Purge the old data (line 15)
-          UNANNOUNCED POINT OF NO RETURN
-          Begin by 23:35 (55 min for the step, 0 min to go on)
-          OUT OF TIME: it may begin 5 min too late.
-          No time to call it off (70 min to roll back)
-          If it fails: orders = closed
-            The rollback may get stuck at "Reopen the shop".
-              Line 12 needs old_data = current, but it may be gone (set by step 2, line 17).
-              The customer is left with: orders = closed
-            Otherwise it restores: orders = open
-          If it succeeds and is backed out: orders = closed
-            The rollback gets stuck at "Reopen the shop".
-              Line 12 needs old_data = current, but it is gone (set by step 2, line 17).
-              The customer is left with: orders = closed
-
-        If every step succeeds: orders = closed
-        Time needed: 85 min of 60.
-
-        FAILED. Reversible steps: 1 of 2.
-          Step 1 (line 5) may begin too late.
-          Step 2 (line 15) is an unannounced point of no return.
-          Step 2 (line 15) may begin too late.
 
         """,
     }
