@@ -1,13 +1,24 @@
 // The command's arguments, streams and exit codes. Worked cases are in src/cases, by topic.
 
 import server/scenarios { CommandResult, run_command, write_file }
-import ./cases/command { recorded, refused }
+import ./cases/command { recorded, refused, run_on }
 import ./drafts
 import ./model { Night }
 import ./printout { expected_report, expected_step }
 
 const router: [u8] = embed "../examples/router.runbook"
 const database: [u8] = embed "../examples/database.runbook"
+
+const mail = """
+  runbook Restart the mail
+  protect mail = flowing
+  # The queue is kept.
+  step Stop the mail
+    sets mail = stopped
+    undo Start the mail
+      sets mail = flowing
+
+  """
 
 fn with_tool(scene: fn()) {
   files: [(Str, [u8])] = [("router", router), ("database", database)]
@@ -28,6 +39,13 @@ test "an announced one passes, from a file or from standard input" with scenario
   })
 }
 
+test "standard input may have tabs and CR LF" with scenarios {
+  with_tool(() => {
+    input = mail.replace("  ", "\t").replace("\n", "\r\n")
+    expect run_command("-", input: input) == recorded("mail", exit_code: 0)
+  })
+}
+
 test "a runbook that can't be read exits with 2, and says where" with scenarios {
   with_tool(() => {
     write_file("typo", "protect a = x\nstep S\n  sets b = y\n")
@@ -40,6 +58,11 @@ test "a runbook that can't be read exits with 2, and says where" with scenarios 
   })
 }
 
+test "a runbook that protects nothing exits with 2, and doesn't pass" with scenarios {
+  expect run_on(mail.replace("protect", "fact"))
+    == refused("night: no fact is protected: add a line such as `protect service = up`")
+}
+
 test "--step walks through one failure, and exits as the whole runbook does" with scenarios {
   with_tool(() => {
     expect run_command("router --step 2") == recorded("router-step-2", exit_code: 1)
@@ -48,6 +71,10 @@ test "--step walks through one failure, and exits as the whole runbook does" wit
     expect run_command("router --step 5") == refused("router: there is no step 5")
     expect run_command("router --step 0").exit_code == 2
   })
+}
+
+test "--step past the last step exits with 2, though the runbook passes" with scenarios {
+  expect run_on(mail, "night --step 2") == refused("night: there is no step 2")
 }
 
 test "the command prints and exits as the model says, with or without --step" (seed: u64)

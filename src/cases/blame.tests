@@ -93,3 +93,28 @@ test "a step that confirms a fact and then fails to change it may leave the earl
   )
   expect walk == recorded("blame/confirmed-then-changed", exit_code: 1)
 }
+
+test "something that's deleted twice is blamed on the later deletion, even with --short"
+    with scenarios {
+  night = """
+    protect firmware = v1
+    fact image = present
+
+    step Delete the image
+      sets firmware = v2
+      sets image = deleted
+      undo Read the image
+        needs image = present
+
+    step Put it back
+      sets image = present
+
+    step Delete it again
+      sets image = deleted
+    """
+
+  printed = run_on(night, "night --short")
+  expect entry(printed, 3)
+    .has("Line 8 needs image = present, but it may be deleted (set by step 3, line 14).")
+  expect printed == recorded("blame/deleted-twice", exit_code: 1)
+}

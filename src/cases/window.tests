@@ -186,6 +186,40 @@ test "--step says when to call the work off before a point of no return" with sc
   expect walk == recorded("window/call-off", exit_code: 0)
 }
 
+test "each time that the way back is lost, there's a time to call it off" with scenarios {
+  printed = run_on("""
+    window 23:00 to 01:00
+    protect service = up
+    fact image = present
+
+    step Stop the service
+      takes 5 min
+      sets service = down
+      undo Boot the image
+        takes 10 min
+        needs image = present
+        sets service = up
+
+    step Patch the image
+      takes 15 min
+      leaves image = corrupt
+      undo Take the patch out
+        takes 20 min
+
+    step Read the log
+      takes 5 min
+
+    step Delete the image
+      takes 2 min
+      atomic
+      sets image = deleted
+    """)
+
+  expect entry(printed, 2).has("Or call it off by 00:50 (10 min to roll back)")
+  expect entry(printed, 4).has("Or call it off by 00:30 (30 min to roll back)")
+  expect printed == recorded("window/two-call-offs", exit_code: 1)
+}
+
 test "there may be no time to call it off, and `on failure` actions don't count" with scenarios {
   printed = run_on("""
     window 23:30 to 00:30
