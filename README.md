@@ -170,7 +170,7 @@ These are proved of `--short` (src/dead_ends.stet):
 
 Three things are proved of reading the file:
 
-- No line is skipped. If a file is accepted, each line that isn't blank or a comment is somewhere in the runbook that's reviewed (src/parse.stet, against src/accounted.stet). That the line is read rightly and put under the right step is only tested. For `atomic` and `point of no return`, the proof only shows that some step has that mark.
+- No line is skipped. If a file is accepted, each line that isn't blank or a comment is somewhere in the runbook that's reviewed (src/parse.stet, against src/parse/accounted.stet). That the line is read rightly and put under the right step is only tested. For `atomic` and `point of no return`, the proof only shows that some step has that mark.
 - If a runbook with a window is accepted, every step and rollback action has a time (src/parse.stet).
 - If a runbook is accepted, no step or rollback action in it needs or checks a fact below its own `sets` of that fact (src/parse.stet). That any other order is accepted, and which lines the refusal names, is only tested (src/order.tests).
 

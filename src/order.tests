@@ -2,7 +2,8 @@
 // it. Its lines may come in any other order.
 
 import ./drafts
-import ./parse { SyntaxError, parse }
+import ./parse { parse }
+import ./parse/lines { SyntaxError }
 import ./runbook { Action, Assignment, Runbook }
 
 // A `needs` or `checks` line, and the first `sets` of its fact above it.

@@ -1,27 +1,14 @@
 // Reads the runbook language, which README.md describes. A runbook is read in two passes: its lines
 // are nested by their indentation, and then each is given its meaning.
 
-import unicode
-import ./accounted {
-  action_has, is_blank_or_comment, is_in_order, is_timed, needs_come_first, runbook_has, step_has,
+import ./parse/accounted { action_has, is_blank_or_comment, runbook_has, step_has }
+import ./parse/lines { Block, Line, SyntaxError, blocks, is_ascending, significant_lines }
+import ./parse/times_and_order { is_in_order, is_timed, needs_come_first }
+import ./parse/words {
+  after_keyword, parse_action_title, parse_equation, parse_takes, parse_title, parse_window,
+  refuse_repeats,
 }
-import ./runbook {
-  Action, Assignment, Fact, FactId, Minutes, Need, Runbook, Source, Step, Takes, TimeOfDay, Window,
-}
-
-pub data SyntaxError { line: Int?, message: Text }
-
-// A line that isn't blank or a comment. `text` doesn't include the indentation.
-type Line { number: Int, indent: Str, text: Str }
-
-spec fn is_ascending(lines: [Line]) -> Bool {
-  every later in 0..lines.size {
-    every earlier in 0..later { lines[earlier].number < lines[later].number }
-  }
-}
-
-// A line, and the lines that are indented under it. The head has to line up with `first_sibling`.
-type Block { head: Line, body: [Line], first_sibling: Line }
+import ./runbook { Action, Assignment, Fact, FactId, Need, Runbook, Source, Step }
 
 type FactIds = Map<Text, FactId>
 
@@ -110,15 +97,15 @@ fn parse_lines(lines: [Line]) -> Runbook {
 
     block.refuse_misalignment()
     line = block.head
-    if line.after("step") is some(title) {
+    if after_keyword(line.text, "step") is some(title) {
       book.steps.push(parse_step(block, title, book.steps.size + 1, ids, book.window is not none))
       continue
     }
 
-    if line.after("runbook") is some(title) {
+    if after_keyword(line.text, "runbook") is some(title) {
       if book.title is not none { fail line.error("the runbook already has a title") }
       book.title = parse_title(line, title)
-    } else if line.after("window") is some(times) {
+    } else if after_keyword(line.text, "window") is some(times) {
       if book.window is not none { fail line.error("the runbook already has a window") }
       book.window = parse_window(line, times)
     } else {
@@ -135,138 +122,12 @@ fn parse_lines(lines: [Line]) -> Runbook {
   book
 }
 
-// Stops at a line that has a control character, and returns that mistake too. The caller reports
-// it unless there's an earlier one.
-fn significant_lines(text: Str) -> (List<Line>, SyntaxError?) {
-  claim if result.1 is none {
-    every index, whole in text.lines() {
-      content = whole.trim_start().trim()
-      is_blank_or_comment(content)
-        or any line in result.0 { line.number == index + 1 and line.text == content }
-    }
-  }
-
-  claim is_ascending(result.0)
-
-  var lines = List<Line>()
-  for index, whole in text.lines() {
-    rest = whole.trim_start()
-    line = Line { number: index + 1, indent: whole[..whole.size - rest.size], text: rest.trim() }
-
-    // Such a character could make a person read the line differently from the checker.
-    for c in whole.chars {
-      if c != '\t' and c.is_unsafe_to_print() {
-        return (lines, line.error("there is a control character, U+{Int(c).hex(4).upper_ascii()}"))
-      }
-    }
-
-    if not (line.text.is_empty() or line.text.starts_with("#")) { lines.push(line) }
-  }
-
-  (lines, none)
-}
-
-// Splits lines into blocks. A line is a head unless it's indented further than the first. One that
-// doesn't line up is only refused when its turn comes, so that an earlier mistake is found first.
-fn blocks(lines: [Line]) -> List<Block> {
-  claim every line in lines {
-    any block in result { block.head == line or block.body.has(line) }
-  }
-
-  claim if is_ascending(lines) {
-    (every block in result { is_ascending(block.body) })
-      and every at in 1..result.size { result[at - 1].head.number < result[at].head.number }
-  }
-
-  var found = List<Block>(), start = 0
-  for index in 0..lines.size {
-    invariant every at in 0..start {
-      any block in found { block.head == lines[at] or block.body.has(lines[at]) }
-    }
-
-    invariant if is_ascending(lines) {
-      (every block in found { is_ascending(block.body) })
-        and (every at in 1..found.size { found[at - 1].head.number < found[at].head.number })
-        and if start < lines.size and found.size > 0 {
-          found[found.size - 1].head.number < lines[start].number
-        }
-    }
-
-    if index + 1 == lines.size or not lines[index + 1].is_deeper_than(lines[0]) {
-      body = lines[start + 1..index + 1]
-      found.push(Block { head: lines[start], body, first_sibling: lines[0] })
-      start = index + 1
-    }
-  }
-
-  found
-}
-
-fn Line.is_deeper_than(self, other: Line) -> Bool {
-  @indent.starts_with(other.indent) and @indent != other.indent
-}
-
-fn Block.refuse_misalignment(self) {
-  if @head.indent != @first_sibling.indent {
-    fail @head.error("its indentation doesn't line up with line {@first_sibling.number}")
-  }
-}
-
-fn Block.refuse_body(self) {
-  if @body.first() is some(line) {
-    fail line.error("nothing can be indented under line {@head.number}")
-  }
-}
-
-fn Line.error(self, take message: Text) -> SyntaxError { SyntaxError { line: @number, message } }
-
-// Returns the rest of the text if it begins with the keyword, which may be several words.
-pub fn after_keyword(text: Str, keyword: Str) -> Str? {
-  var rest = text
-  for word in keyword.words() {
-    rest = try rest.strip_prefix(word)
-    if rest.get(0) is some(next) and not next.is_space() { return none }
-    rest = rest.trim_start()
-  }
-
-  rest
-}
-
-fn Line.after(self, keyword: Str) -> Str? { after_keyword(@text, keyword) }
-
-fn Line.is_just(self, keyword: Str) -> Bool { @after(keyword) == "" }
-
-fn parse_window(line: Line, text: Str) -> Window {
-  malformed = line.error("expected `window HH:MM to HH:MM`, with times from 00:00 to 23:59")
-  [first, "to", second] = text.words().list() else fail malformed
-  opens = parse_time(first) else fail malformed
-  closes = parse_time(second) else fail malformed
-  if opens == closes { fail line.error("the window's two times have to differ") }
-  Window { opens, closes, line: line.number }
-}
-
-fn parse_time(text: Str) -> TimeOfDay? {
-  (left, some(right)) = text.cut(':') else return none
-  if left.size != 2 or right.size != 2 { return none }
-  hour = try left.parse_digits(10)
-  minute = try right.parse_digits(10)
-  if hour < 24 and minute < 60 { TimeOfDay.of(hour * 60 + minute) } else { none }
-}
-
-fn parse_takes(line: Line, text: Str) -> Takes {
-  malformed = line.error("expected `takes N min`, with a whole number from 0 to 1440")
-  [digits, "min"] = text.words().list() else fail malformed
-  number = digits.parse_digits(10) else fail malformed
-  minutes = Minutes.of(number) else fail malformed
-  Takes { minutes, line: line.number }
-}
-
 fn parse_fact(line: Line, id: FactId) -> Fact {
   claim if succeeds { result.start[0].line == line.number }
 
-  protected = line.after("protect")
+  protected = after_keyword(line.text, "protect")
   rest = protected
-    else line.after("fact")
+    else after_keyword(line.text, "fact")
     else fail line.error("expected `runbook`, `window`, `protect`, `fact` or `step`")
   (name, values) = parse_equation(line, rest)
   if protected is not none and values.size > 1 {
@@ -305,21 +166,21 @@ fn parse_step(block: Block, title: Str, number: Int, ids: FactIds, has_window: B
 
     inner.refuse_misalignment()
     line = inner.head
-    if line.after("undo") is some(undo) {
+    if after_keyword(line.text, "undo") is some(undo) {
       step.undos.push(parse_rollback_action(inner, undo, number, ids, has_window))
       continue
     }
 
-    if line.after("on failure") is some(cleanup) {
+    if after_keyword(line.text, "on failure") is some(cleanup) {
       step.cleanups.push(parse_rollback_action(inner, cleanup, number, ids, has_window))
       continue
     }
 
-    if line.is_just("atomic") {
+    if after_keyword(line.text, "atomic") == "" {
       step.is_atomic = true
-    } else if line.is_just("point of no return") {
+    } else if after_keyword(line.text, "point of no return") == "" {
       step.is_announced = true
-    } else if line.after("checks") is some(rest) {
+    } else if after_keyword(line.text, "checks") is some(rest) {
       check = parse_assignment(line, rest, :check(number), ids)
       refuse_if_set_above(line, check.fact, first_sets)
       if step.checks.any(earlier => earlier.fact == check.fact) {
@@ -327,7 +188,7 @@ fn parse_step(block: Block, title: Str, number: Int, ids: FactIds, has_window: B
       }
 
       step.checks.push(check)
-    } else if line.after("leaves") is some(rest) {
+    } else if after_keyword(line.text, "leaves") is some(rest) {
       left = parse_assignments(line, rest, :failure(number), ids)
       refuse_repeats(line, left.map(change => change.value))
       step.leaves.append(left)
@@ -392,32 +253,7 @@ fn parse_rollback_action(
 }
 
 fn new_action(line: Line, title: Str) -> Action {
-  if clause_in(title) is some(keyword) {
-    fail line.error("the title has a `{keyword}` clause, which belongs on a line of its own")
-  }
-
-  Action { title: parse_title(line, title), line: line.number }
-}
-
-const clause_keywords: List<Text> = ["needs", "sets", "checks", "leaves"]
-
-// The keyword of the first clause in a title, which is a keyword and one word before an `=`.
-fn clause_in(title: Str) -> Text? {
-  seen = as_seen(title)
-  (head, some(_)) = seen.cut_last('=') else return none
-  for left in head.split('=') {
-    [.., word, _] = left.words().list() else continue
-    (_, keyword) =
-      unicode.split_suffix_where(word, c => unicode.is_letter(c) or unicode.is_digit(c))
-    if clause_keywords.has(keyword) { return keyword }
-  }
-
-  none
-}
-
-fn parse_title(line: Line, title: Str) -> Text {
-  if title.is_empty() { fail line.error("expected a title after `{line.text}`") }
-  title
+  Action { title: parse_action_title(line, title), line: line.number }
 }
 
 // Adds a `needs`, `sets` or `takes` line to an action. Returns false if the line is none of those.
@@ -443,7 +279,7 @@ fn add_clause(
     (old action.needs).has(need) or (need.line == line.number and not first_sets.has(need.fact))
   }
 
-  if line.after("needs") is some(rest) {
+  if after_keyword(line.text, "needs") is some(rest) {
     (name, values) = parse_equation(line, rest)
     fact = find_fact(line, name, ids)
     refuse_repeats(line, values)
@@ -452,7 +288,7 @@ fn add_clause(
     return true
   }
 
-  if line.after("takes") is some(rest) {
+  if after_keyword(line.text, "takes") is some(rest) {
     if not has_window {
       fail line.error("`takes` needs a `window` line before the first step")
     }
@@ -462,7 +298,7 @@ fn add_clause(
     return true
   }
 
-  rest = line.after("sets") else return false
+  rest = after_keyword(line.text, "sets") else return false
   change = parse_assignment(line, rest, source, ids)
   if not first_sets.has(change.fact) { first_sets[change.fact] = line.number }
   action.sets.push(change)
@@ -496,47 +332,4 @@ fn parse_assignments(line: Line, text: Str, source: Source, ids: FactIds) -> Lis
 
 fn find_fact(line: Line, name: Str, ids: FactIds) -> FactId {
   ids.get(name) else fail line.error("`{name}` isn't declared by `fact` or `protect`")
-}
-
-// The second of two equal values is probably a slip for another, which would go unchecked.
-fn refuse_repeats(line: Line, values: [Text]) {
-  var given = Set<Text>()
-  for value in values {
-    if given.has(value) { fail line.error("the value `{value}` is given twice") }
-    given.add(value)
-  }
-}
-
-// Reads `NAME = VALUE or VALUE …`, which has at least one value.
-fn parse_equation(line: Line, text: Str) -> (Text, List<Text>) {
-  claim if succeeds { result.1.size > 0 }
-
-  malformed = line.error("expected `NAME = VALUE` or `NAME = VALUE or VALUE`, each a single word")
-  seen = as_seen(text)
-  (left, some(right)) = seen.cut('=') else fail malformed
-  [name] = left.words().list() else fail malformed
-  words = right.words().list()
-  if right.has('=') or words.size % 2 == 0 { fail malformed }
-
-  var values = List<Text>()
-  for index, word in words {
-    is_separator = index % 2 == 1
-    if (word == "or") != is_separator { fail malformed }
-    if not is_separator { values.push(word) }
-  }
-
-  (name, values)
-}
-
-// Text as a person sees it. Names and values are compared byte by byte, so two that look the same
-// mustn't differ by a kind of space, an invisible character or the encoding of an accent.
-fn as_seen(text: Str) -> Text {
-  var seen = ""
-  for c in text.chars {
-    if not unicode.is_default_ignorable(c) {
-      seen.push_char(if c.is_space() { ' ' } else { c })
-    }
-  }
-
-  unicode.nfc(seen)
 }

@@ -1,4 +1,5 @@
 import ./drafts
+import ./runbook { Action, Need, Takes, Window }
 
 // Returns the line and the message with which a runbook is refused.
 fn refusal(text: Str) -> Text {

@@ -1,7 +1,7 @@
-// What it means for a line not to be skipped, missing or misplaced, for the parser's claims.
+// What it means for a line not to be skipped, for the parser's claims.
 
-import ./parse { after_keyword }
-import ./runbook { Action, Runbook, Step }
+import /src/runbook { Action, Runbook, Step }
+import ./words { after_keyword }
 
 pub spec fn is_blank_or_comment(text: Str) -> Bool { text.size == 0 or text[0] == '#' }
 
@@ -28,28 +28,4 @@ pub spec fn runbook_has(book: Runbook, number: Int, text: Str) -> Bool {
     or (any fact in book.facts { fact.start[0].line == number })
     or (book.window is some(window) and window.line == number)
     or (book.title is some(title) and after_keyword(text, "runbook") == title)
-}
-
-pub spec fn is_timed(step: Step) -> Bool {
-  step.action.takes is not none
-    and (every undo in step.undos { undo.takes is not none })
-    and (every cleanup in step.cleanups { cleanup.takes is not none })
-}
-
-// Whether someone who works from the top comes to this line before the action changes the fact.
-pub spec fn is_above_changes(action: Action, fact: Int, line: Int) -> Bool {
-  every change in action.sets {
-    if change.fact == fact { line < change.line }
-  }
-}
-
-pub spec fn needs_come_first(action: Action) -> Bool {
-  every need in action.needs { is_above_changes(action, need.fact, need.line) }
-}
-
-pub spec fn is_in_order(step: Step) -> Bool {
-  needs_come_first(step.action)
-    and (every check in step.checks { is_above_changes(step.action, check.fact, check.line) })
-    and (every undo in step.undos { needs_come_first(undo) })
-    and (every cleanup in step.cleanups { needs_come_first(cleanup) })
 }
