@@ -4,7 +4,6 @@ import system { unquoted_line }
 import ./parse
 import ./report { report, step_report }
 import ./review { review }
-import ./walkthrough { walkthrough }
 
 // Checks that a runbook's rollback restores service, whichever step fails.
 data Options {
@@ -40,7 +39,7 @@ fn main() -> u8 {
 
   found = review(book)
   output = match options.step {
-    some(number) => "{walkthrough(book, number - 1)}\n{step_report(book, found, number - 1)}"
+    some(number) => step_report(book, found, number - 1)
     none => report(book, found, is_short: options.short)
   }
 

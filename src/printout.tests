@@ -7,7 +7,6 @@ import ./parse { parse }
 import ./report { report, step_report }
 import ./review { review }
 import ./runbook { Assignment, Fact, Need, Runbook }
-import ./walkthrough { walkthrough }
 
 fn values_in(worlds: [World], fact: Int) -> List<Text> {
   var values = List<Text>()
@@ -272,7 +271,7 @@ fn expect_printout(seed: u64) -> Text {
   expect short == expected_report(draft.book, night, is_short: true)
   printed.add(short)
   for index in 0..book.steps.size {
-    one_step = "{walkthrough(book, index)}\n{step_report(book, found, index)}"
+    one_step = step_report(book, found, index)
     expect one_step == expected_step(draft.book, night, index)
     printed.add(one_step)
   }

@@ -2,9 +2,10 @@
 
 import ./dead_ends { DeadEnds, Place, RollbackKind }
 import ./review { Review, StepReview, Verdict }
-import ./rollback { Outcome }
+import ./rollback { Outcome, Stop }
 import ./runbook { Fact, Runbook, Step, Window }
 import ./schedule { Purpose, Schedule, Slot }
+import ./walkthrough { walkthrough }
 import ./wording
 
 table label(verdict: Verdict) -> Str {
@@ -26,34 +27,58 @@ table occasion(rollback: RollbackKind) -> Str {
 }
 
 pub fn report(book: Runbook, found: Review, is_short: Bool = false) -> Text {
-  var out = ""
-  var explained: DeadEnds? = if is_short { DeadEnds() } else { none }
+  var out = "", dead_ends = DeadEnds()
   if book.title is some(title) { out.add("{title}\n\n") }
-  for index in 0..book.steps.size { out.add(step_entry(book, found, index, edit explained)) }
+  for index, step in found.steps {
+    references = if is_short { shorten(edit dead_ends, index + 1, step) } else { References {} }
+    out.add(step_entry(book, found, index, references))
+  }
+
   out.add("If every step succeeds: {wording.readings(book.facts, found.finish)}\n")
   if found.schedule is some(times) { add_time_needed(edit out, times) }
   out.add("\n")
   out + summary(book, found)
 }
 
-fn add_time_needed(edit out: Text, times: Schedule) {
-  out.add("Time needed: {times.time_needed()} min of {times.window.length()}.")
-  if times.start_by() is some(time) { out.add(" Start by {wording.clock(time)}.") }
-  out.add("\n")
-}
-
-// The same, with just one step's entry, which is never shortened.
+// What `--step` prints: the walk through one failure, that step's entry in full, and the summary.
 pub fn step_report(book: Runbook, found: Review, index: Size) -> Text {
-  var explained: DeadEnds? = none
-  step_entry(book, found, index, edit explained) + summary(book, found)
+  "{walkthrough(book, index)}\n{step_entry(book, found, index)}{summary(book, found)}"
 }
 
-// If `explained` is none, every dead end is printed in full.
-fn step_entry(book: Runbook, found: Review, index: Size, edit explained: DeadEnds?) -> Text {
+// The dead ends that are shortened in a step's two rollbacks. Any other is printed in full.
+data References { failure: EarlierPlaces = Map(), back_out: EarlierPlaces = Map() }
+
+// Where each dead end was explained, by the number of its `needs` line.
+type EarlierPlaces = Map<Int, Place>
+
+// It has to be called for each step in turn, since it records the rest as explained by this one.
+fn shorten(edit dead_ends: DeadEnds, step_number: Int, found: StepReview) -> References {
+  failure = look_back(edit dead_ends, found.failure, Place { step_number, rollback: :failure })
+  back_out = look_back(edit dead_ends, found.back_out, Place { step_number, rollback: :back_out })
+  References { failure, back_out }
+}
+
+fn look_back(edit dead_ends: DeadEnds, outcome: Outcome, place: Place) -> EarlierPlaces {
+  var places = EarlierPlaces()
+  for stop in outcome.stops {
+    if dead_ends.refer_or_record(stop, place) is some(earlier) {
+      places[stop.unmet.need.line] = earlier
+    }
+  }
+
+  places
+}
+
+fn step_entry(
+  book: Runbook,
+  found: Review,
+  index: Size,
+  references: References = References {},
+) -> Text {
   var out = ""
   add_heading(edit out, book.facts, index + 1, book.steps[index], found.steps[index])
   if found.schedule is some(times) { add_times(edit out, times.window, times.slots[index]) }
-  add_outcomes(edit out, book.facts, index + 1, found.steps[index], edit explained)
+  add_outcomes(edit out, book.facts, found.steps[index], references)
   out + "\n"
 }
 
@@ -91,48 +116,44 @@ fn add_times(edit out: Text, window: Window, slot: Slot) {
   out.add("  {deadline} ({call_off.takes} min to roll back)\n")
 }
 
-fn add_outcomes(
-  edit out: Text,
-  facts: [Fact],
-  step_number: Int,
-  found: StepReview,
-  edit explained: DeadEnds?,
-) {
+fn add_outcomes(edit out: Text, facts: [Fact], found: StepReview, references: References) {
   out.add("  If it fails: {wording.readings(facts, found.failure.before)}\n")
-  failure = Place { step_number, rollback: :failure }
-  add_endings(edit out, facts, failure, found.failure, edit explained)
+  add_endings(edit out, facts, found.failure, references.failure)
   if not found.back_out.restores_service() {
     out.add("  If it succeeds and is backed out: ")
     out.add("{wording.readings(facts, found.back_out.before)}\n")
-    back_out = Place { step_number, rollback: :back_out }
-    add_endings(edit out, facts, back_out, found.back_out, edit explained)
+    add_endings(edit out, facts, found.back_out, references.back_out)
   }
 }
 
 // Lists every way in which a rollback can end.
-fn add_endings(
-  edit out: Text,
-  facts: [Fact],
-  place: Place,
-  outcome: Outcome,
-  edit explained: DeadEnds?,
-) {
+fn add_endings(edit out: Text, facts: [Fact], outcome: Outcome, explained: EarlierPlaces) {
   for index, stop in outcome.stops {
     verb = if stop.unmet.is_certain { "gets" } else { "may get" }
     out.add("    {subject(index)} {verb} stuck at \"{stop.action_title}\"")
-    if edit explained is some(dead_ends)
-        and dead_ends.refer_or_record(stop, place) is some(earlier) {
-      need = stop.unmet.need
-      out.add(" (line {need.line} needs {facts[need.fact].name}), ")
-      out.add("as in step {earlier.step_number} {occasion(earlier.rollback)}.\n")
-      continue
+    match explained.get(stop.unmet.need.line) {
+      some(earlier) => add_reference(edit out, facts, stop, earlier)
+      none => add_explanation(edit out, facts, stop)
     }
-
-    out.add(".\n")
-    out.add("      {wording.unmet_need(facts, stop.unmet)}\n")
-    out.add("      The customer is left with: {wording.readings(facts, stop.customer)}\n")
   }
 
+  add_finish(edit out, facts, outcome)
+}
+
+fn add_reference(edit out: Text, facts: [Fact], stop: Stop, earlier: Place) {
+  need = stop.unmet.need
+  out.add(" (line {need.line} needs {facts[need.fact].name}), ")
+  out.add("as in step {earlier.step_number} {occasion(earlier.rollback)}.\n")
+}
+
+fn add_explanation(edit out: Text, facts: [Fact], stop: Stop) {
+  out.add(".\n")
+  out.add("      {wording.unmet_need(facts, stop.unmet)}\n")
+  out.add("      The customer is left with: {wording.readings(facts, stop.customer)}\n")
+}
+
+// Says how the runs that don't get stuck end, if there are any.
+fn add_finish(edit out: Text, facts: [Fact], outcome: Outcome) {
   after = outcome.after else return
   start = subject(outcome.stops.size)
   if outcome.unrestored.is_empty() {
@@ -148,6 +169,12 @@ fn add_endings(
 
 fn subject(earlier_endings: Int) -> Str {
   if earlier_endings == 0 { "The rollback" } else { "Otherwise it" }
+}
+
+fn add_time_needed(edit out: Text, times: Schedule) {
+  out.add("Time needed: {times.time_needed()} min of {times.window.length()}.")
+  if times.start_by() is some(time) { out.add(" Start by {wording.clock(time)}.") }
+  out.add("\n")
 }
 
 fn summary(book: Runbook, found: Review) -> Text {
