@@ -30,18 +30,19 @@ pub data Stop { action_title: Text, unmet: UnmetNeed, customer: List<Reading> }
 
 // A rollback that is under way.
 pub data Progress {
-  // The runs that are still going, if there are any.
-  state: State?,
-  // Once there are none, the runs that got stuck at the last stop.
-  stranded: State? = none,
+  // The runs that are still going, or once there are none, those that got stuck at the last stop.
+  state: State,
   stops: List<Stop> = [],
 }
+
+// Whether it has come to a certain dead end, so that no run is still going.
+pub fn Progress.is_stranded(self) -> Bool { @stops.last() is some(stop) and stop.unmet.is_certain }
 
 // Whether a run is among those that are still going, or has a stop that names it.
 spec fn Progress.covers(self, facts: [Fact], run: Run) -> Bool {
   run.world.size == facts.size
     and if run.stuck is none {
-      @state is some(state) and state.includes(run.world)
+      not @is_stranded() and @state.includes(run.world)
     } else {
       any stop in @stops { names(stop, facts, run) }
     }
@@ -55,22 +56,20 @@ pub fn Progress.perform(edit self, action: Action, protected: [FactId]) {
   }
 
   claim @stops.size >= old @stops.size
-  claim if (old @state) is some(before) {
-    if before.always_allows(action.needs) {
-      @stops.size == old @stops.size
-        and @state is some(after)
-        and after.is_changed_from(before, action.sets)
+  claim if not (old self).is_stranded() {
+    if (old @state).always_allows(action.needs) {
+      @stops == old @stops and @state.is_changed_from(old @state, action.sets)
     } else {
       @stops.size > old @stops.size
     }
   }
 
   for at, need in action.needs {
-    invariant if (old @state) is some(before) {
-      if every met in action.needs[..at] { before.always_meets(met) } {
-        @stops.size == old @stops.size and @state == before
+    invariant if not (old self).is_stranded() {
+      if every met in action.needs[..at] { (old @state).always_meets(met) } {
+        self == old self
       } else {
-        @stops.size > old @stops.size and not before.always_allows(action.needs)
+        @stops.size > old @stops.size and not (old @state).always_allows(action.needs)
       }
     }
 
@@ -83,7 +82,7 @@ pub fn Progress.perform(edit self, action: Action, protected: [FactId]) {
     @meet(need, action.title, protected)
   }
 
-  if edit @state is some(state) { state.set(action.sets) }
+  if not @is_stranded() { @state.set(action.sets) }
 }
 
 // Parts the runs that meet a need from those that get stuck on it.
@@ -95,24 +94,24 @@ fn Progress.meet(edit self, need: Need, action_title: Str, protected: [FactId]) 
   }
 
   claim @stops.size >= old @stops.size
-  claim if (old @state) is some(before) {
-    need.fact < before.facts.size
-      and if before.always_meets(need) {
-        @stops.size == old @stops.size and @state == before
+  claim if not (old self).is_stranded() {
+    need.fact < (old @state).facts.size
+      and if (old @state).always_meets(need) {
+        self == old self
       } else {
         @stops.size > old @stops.size
       }
   }
 
-  edit state = @state else return
-  unmet = state.unmet(need) else return
+  if @is_stranded() { return }
+  unmet = @state.unmet(need) else return
 
   // The stuck runs differ in just this fact, and copying every fact at each stop would be slow.
-  possible = replace(edit state.facts[need.fact], unmet.culprits)
-  customer = state.customer(protected)
-  state.facts[need.fact] = possible
+  possible = replace(edit @state.facts[need.fact], unmet.culprits)
+  customer = @state.customer(protected)
+  @state.facts[need.fact] = possible
 
-  if unmet.is_certain { @stranded = @state.take() } else { state.assume(need) }
+  if not unmet.is_certain { @state.assume(need) }
   @stops.push(Stop { action_title, unmet, customer })
 }
 
@@ -146,9 +145,9 @@ pub fn roll_back(facts: [Fact], from: State, plan: [Action]) -> Outcome {
   var progress = Progress { state: from }
   for at, action in plan {
     invariant if progress.stops.is_empty() {
-      progress.state is some(state)
-        and state.facts.size == facts.size
-        and always_comes_back(facts, from, plan) == always_comes_back(facts, state, plan[at..])
+      progress.state.facts.size == facts.size
+        and always_comes_back(facts, from, plan)
+          == always_comes_back(facts, progress.state, plan[at..])
     } else {
       not always_comes_back(facts, from, plan)
     }
@@ -162,10 +161,15 @@ pub fn roll_back(facts: [Fact], from: State, plan: [Action]) -> Outcome {
     progress.perform(action, protected)
   }
 
+  before = from.customer(protected)
+  if progress.is_stranded() {
+    return Outcome { before, after: none, unrestored: [], stops: progress.stops }
+  }
+
   Outcome {
-    before: from.customer(protected),
-    after: progress.state.map(state => state.customer(protected)),
-    unrestored: progress.state.map(state => unrestored(facts, state)) else [],
+    before,
+    after: progress.state.customer(protected),
+    unrestored: unrestored(facts, progress.state),
     stops: progress.stops,
   }
 }

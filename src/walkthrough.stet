@@ -1,7 +1,7 @@
 // Shows one failure in full: each action of its rollback, and what is known on the way into it.
 
 import ./rollback { Progress, plan_after_failure }
-import ./runbook { Assignment, Fact, Need, Runbook }
+import ./runbook { Action, Assignment, Fact, Need, Runbook }
 import ./state { Reading, State, protected_ids }
 import ./wording
 
@@ -22,13 +22,7 @@ pub fn walkthrough(book: Runbook, index: Size) -> Text {
 
   var progress = Progress { state: failed }, elapsed = 0
   for position, action in plan {
-    out.add("\nRollback action {position + 1}: {action.title} (line {action.line})\n")
-    if edit progress.stranded is some(state) {
-      out.add("  Never reached.\n")
-      out.add(carry_on(book.facts, edit state, action.needs, action.sets))
-      continue
-    }
-
+    out.add(heading(position, action))
     earlier_stops = progress.stops.size
     progress.perform(action, protected)
     for stop in progress.stops[earlier_stops..] {
@@ -36,18 +30,36 @@ pub fn walkthrough(book: Runbook, index: Size) -> Text {
       out.add("  {label}: {wording.unmet_need(book.facts, stop.unmet)}\n")
     }
 
-    if edit progress.stranded is some(state) {
-      dead_end = progress.stops[progress.stops.size - 1].unmet.need
-      later_needs = action.needs.filter(need => need.line > dead_end.line)
-      out.add(carry_on(book.facts, edit state, later_needs, action.sets))
+    if progress.is_stranded() {
+      return out + beyond_dead_end(book.facts, plan, position, progress)
     }
 
-    going = progress.state else continue
-    out.add(knowledge(book.facts, going))
+    out.add(knowledge(book.facts, progress.state))
     if action.takes is some(takes) {
       elapsed += takes.minutes
       out.add("  Done {elapsed} min after the failure.\n")
     }
+  }
+
+  out
+}
+
+fn heading(position: Size, action: Action) -> Text {
+  "\nRollback action {position + 1}: {action.title} (line {action.line})\n"
+}
+
+// The rest of the walk, once every run has got stuck in the action at `stuck_at`.
+fn beyond_dead_end(facts: [Fact], plan: [Action], stuck_at: Size, take progress: Progress) -> Text {
+  stuck = plan[stuck_at]
+  dead_end = progress.stops[progress.stops.size - 1].unmet.need
+
+  // Needs are judged in order, so this action's later ones haven't been yet.
+  last_judged = stuck.needs.find(dead_end) else panic("the dead end is one of this action's needs")
+  var out = carry_on(facts, edit progress.state, stuck.needs[last_judged + 1..], stuck.sets)
+  for position in stuck_at + 1..plan.size {
+    action = plan[position]
+    out.add("{heading(position, action)}  Never reached.\n")
+    out.add(carry_on(facts, edit progress.state, action.needs, action.sets))
   }
 
   out
