@@ -273,18 +273,30 @@ proof fn each_value_has_an_origin(start: [Assignment], done: [Step], fact: Int) 
     after == start
   }
 
-  if done.last() is some(last) {
-    each_value_has_an_origin(start, done[..done.size - 1], fact)
-    checks_settle(origins(start, done[..done.size - 1], fact), last.checks, fact)
+  if done.size > 0 { each_value_has_an_origin(start, done[..done.size - 1], fact) }
+}
+
+// Whether each of these checks that is about the fact is already certain to pass, or can't pass.
+spec fn learns_nothing(held: [Assignment], checks: [Assignment], fact: Int) -> Bool {
+  every check in checks {
+    if check.fact == fact {
+      (every line in held { line.value == check.value })
+        or (every line in held { line.value != check.value })
+    }
   }
 }
 
-proof fn checks_settle(held: [Assignment], checks: [Assignment], fact: Int) {
+// Such checks never change which lines are blamed. Otherwise just one of the checks is.
+pub proof fn only_news_moves_the_blame(held: [Assignment], checks: [Assignment], fact: Int) {
   spec after = origins_after_checks(held, checks, fact)
-  claim if meaning.passing_check(held, checks, fact) is some(check) {
-    after.size > 0 and every line in after { line.value == check.value }
-  } else {
+  claim if learns_nothing(held, checks, fact) {
     after == held
+  } else {
+    after.size == 1 and after[0].fact == fact and checks.has(after[0])
+  }
+
+  if checks.size > 0 {
+    only_news_moves_the_blame(held, checks[..checks.size - 1], fact)
   }
 }
 

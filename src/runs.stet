@@ -2,7 +2,7 @@
 // meaning.stet this is only for the claims, but it follows all the facts together, each with the
 // line that gave it its value.
 
-import ./meaning { failure_actions, last_change, partial_changes, undo_actions }
+import ./meaning { failure_actions, last_change, partial_changes, passing_check, undo_actions }
 import ./rollback { Outcome, Stop }
 import ./runbook { Action, Assignment, Fact, Need, Step }
 import ./state { Reading, UnmetNeed }
@@ -51,6 +51,14 @@ pub spec fn origins_after_checks(
   checks: [Assignment],
   fact: Int,
 ) -> [Assignment] {
+  // Whichever line is its origin, a fact that passes a check has the value looked for. If it can't
+  // pass any, it's left as it was.
+  claim if passing_check(held, checks, fact) is some(check) {
+    result.size > 0 and every line in result { line.value == check.value }
+  } else {
+    result == held
+  }
+
   last = checks.last() else return held
   before = origins_after_checks(held, checks[..checks.size - 1], fact)
   can_pass = any line in before { line.value == last.value }

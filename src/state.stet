@@ -1,7 +1,7 @@
 // What the checker knows about the system at one moment. Facts change independently of each other,
 // so keeping each fact's possible values loses nothing: any combination of them can happen.
 
-import ./meaning { allows, last_change, partial_changes, passing_check, settled_by }
+import ./meaning { allows, last_change, partial_changes, settled_by }
 import ./runbook { Assignment, Candidates, Fact, FactId, Need, Step }
 import ./runs { Run, origins, origins_after_checks, shows }
 
@@ -70,56 +70,30 @@ pub spec fn State.has_origins(self, facts: [Fact], done: [Step]) -> Bool {
     and every fact in 0..facts.size { @facts[fact] == origins(facts[fact].start, done, fact) }
 }
 
-// Whether each of these checks that is about the fact is already certain to pass, or can't pass.
-spec fn State.learns_nothing(self, fact: Int, checks: [Assignment]) -> Bool {
-  0 <= fact < @facts.size and every check in checks {
-    if check.fact == fact {
-      (every held in @facts[fact] { held.value == check.value })
-        or (every held in @facts[fact] { held.value != check.value })
-    }
-  }
-}
-
 // The step has succeeded, or is taken to have gone ahead in spite of a check that can't succeed.
 pub fn State.complete(edit self, step: Step) {
-  // Only a `sets` line can give a fact a value that it couldn't have had before.
+  // A fact that the step changes is blamed on that change. Otherwise it keeps the origins that it
+  // had, unless one of the step's checks could go either way.
+  claim @facts.size == (old @facts).size and every fact in 0..@facts.size {
+    if last_change(step.action.sets, fact) is some(change) {
+      @facts[fact] == [change]
+    } else {
+      @facts[fact] == origins_after_checks((old @facts)[fact], step.checks, fact)
+    }
+  }
+
+  // Whatever that rule says, only a `sets` line can give a fact a value that it couldn't have had.
   claim every fact in 0..@facts.size {
     every held in @facts[fact] {
       step.action.sets.has(held) or any was in (old @facts)[fact] { was.value == held.value }
     }
   }
 
-  // A fact that the step changes is blamed on that change. Otherwise it keeps the origin that it
-  // had, unless one of the step's checks could go either way.
-  claim @facts.size == (old @facts).size and every fact in 0..@facts.size {
-    if last_change(step.action.sets, fact) is some(change) {
-      @facts[fact] == [change]
-    } else if (old self).learns_nothing(fact, step.checks) {
-      @facts[fact] == (old @facts)[fact]
-    } else {
-      @facts[fact].size == 1 and @facts[fact][0].fact == fact and step.checks.has(@facts[fact][0])
+  for at, check in step.checks {
+    invariant @facts.size == (old @facts).size and every fact in 0..@facts.size {
+      @facts[fact] == origins_after_checks((old @facts)[fact], step.checks[..at], fact)
     }
-  }
 
-  // Whichever line is its origin, a fact that passes a check and isn't changed has the value looked
-  // for. If it can't pass, it's left as it was.
-  claim every fact in 0..@facts.size {
-    if last_change(step.action.sets, fact) is none {
-      if passing_check((old @facts)[fact], step.checks, fact) is some(check) {
-        every held in @facts[fact] { held.value == check.value }
-      } else {
-        @facts[fact] == (old @facts)[fact]
-      }
-    }
-  }
-
-  claim every fact in 0..@facts.size {
-    if last_change(step.action.sets, fact) is none {
-      @facts[fact] == origins_after_checks((old @facts)[fact], step.checks, fact)
-    }
-  }
-
-  for check in step.checks {
     // A check only says something new if it could have gone either way.
     if @unmet(check.as_need()) is some(unmet) and not unmet.is_certain {
       @facts[check.fact] = [check]
