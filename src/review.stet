@@ -71,10 +71,6 @@ fn StepReview.is_acceptable(self) -> Bool { @unmet.is_empty() and @verdict.is_ac
 // A step whose needs are in doubt is still followed, so that one run shows the later problems too.
 pub fn review(book: Runbook) -> Review {
   claim result.steps.size == book.steps.size
-  claim every index, step in result.steps {
-    (step.verdict == :reversible) == meaning.is_reversible(book, index)
-  }
-
   claim every index, step in result.steps { is_true_of(step.verdict, book, index) }
   claim result.passes()
     == (meaning.is_in_time(book)
@@ -86,21 +82,23 @@ pub fn review(book: Runbook) -> Review {
     if can_reach(book.facts, book.steps, run.world) { shows(result.finish, book.facts, run.world) }
   }
 
-  var state = State.at_start(book.facts), steps = List<StepReview>(), is_warned = false
+  var state = State.at_start(book.facts), is_warned = false
+  var steps = List<StepReview>(), purposes = List<Purpose>()
   for index, step in book.steps {
     // The forward run is the one in which every earlier step has succeeded.
     invariant state.is_after(book.facts, book.steps[..index])
     invariant state.has_origins(book.facts, book.steps[..index])
     invariant is_warned == meaning.is_warned(book, index - 1)
 
-    // Each verdict so far is the right one.
-    invariant steps.size == index and every at, earlier in steps {
-      (earlier.verdict == :reversible) == meaning.is_reversible(book, at)
-        and earlier.is_acceptable() == meaning.is_acceptable(book, at)
-    }
-
-    // Each step so far has the right kind of verdict.
+    // Each step so far has the right verdict, and is rightly accepted or not.
     invariant every at, earlier in steps { is_true_of(earlier.verdict, book, at) }
+    invariant steps.size == index
+      and every at, earlier in steps { earlier.is_acceptable() == meaning.is_acceptable(book, at) }
+
+    // Each step so far keeps time for the right purpose.
+    invariant purposes.size == index and every at, purpose in purposes {
+      (purpose == :roll_back) == meaning.keeps_way_back(book, at)
+    }
 
     // Each step so far has outcomes that leave no run out.
     invariant every at, earlier in steps { earlier.tells_of_every_run(book, at) }
@@ -117,6 +115,7 @@ pub fn review(book: Runbook) -> Review {
     is_reversible = failure.restores_service() and back_out.restores_service()
     is_warned = is_warned or step.is_announced
     had_way_back = index == 0 or steps[index - 1].back_out.restores_service()
+    purposes.push(if is_reversible and not is_warned { :roll_back } else { :go_on })
     steps.push(StepReview {
       unmet,
       failure,
@@ -128,20 +127,8 @@ pub fn review(book: Runbook) -> Review {
   Review {
     steps,
     finish: state.customer(protected_ids(book.facts)),
-    schedule: book.window.map(window => schedule(book, window, purposes(book, steps))),
+    schedule: book.window.map(window => schedule(book, window, purposes)),
   }
-}
-
-fn purposes(book: Runbook, steps: [StepReview]) -> List<Purpose> {
-  claim result.size == steps.size and every index, purpose in result {
-    (purpose == :roll_back)
-      == (steps[index].verdict == :reversible and not meaning.is_warned(book, index))
-  }
-
-  announced_at = book.steps.find_where(step => step.is_announced) else steps.size
-  List.filled_by(steps.size, index => {
-    if index < announced_at and steps[index].verdict == :reversible { :roll_back } else { :go_on }
-  })
 }
 
 fn unmet_needs(facts: [Fact], done: [Step], state: State, step: Step) -> List<UnmetNeed> {
