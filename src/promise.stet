@@ -7,15 +7,16 @@ import ./review { Review, is_true_of, review }
 import ./runbook { Action, Assignment, Fact, Runbook, Step }
 import ./runs { Run, can_fail_in, origins, origins_after_checks, tells_of }
 
-// A world is one real state of the system: a value for each fact, in order.
-spec fn changed(world: [Text], changes: [Assignment]) -> [Text] {
-  claim result.size == world.size
-  claim every fact in 0..world.size {
-    result[fact] == meaning.value_after(changes, fact, world[fact])
+// `values` is one real state of the system: a value for each fact, in order. A world, as in
+// runs.stet, has the line that gave each of those values as well.
+spec fn changed_values(values: [Text], changes: [Assignment]) -> [Text] {
+  claim result.size == values.size
+  claim every fact in 0..values.size {
+    result[fact] == meaning.value_after(changes, fact, values[fact])
   }
 
-  last = changes.last() else return world
-  before = changed(world, changes[..changes.size - 1])
+  last = changes.last() else return values
+  before = changed_values(values, changes[..changes.size - 1])
   if last.fact >= before.size { return before }
   before[..last.fact] + [last.value] + before[last.fact + 1..]
 }
@@ -31,11 +32,12 @@ spec fn after_steps(start: [Text], done: [Step]) -> [Text] {
   claim every fact in 0..start.size { result[fact] == real_value(done, fact, start[fact]) }
 
   last = done.last() else return start
-  changed(after_steps(start, done[..done.size - 1]), last.action.sets)
+  changed_values(after_steps(start, done[..done.size - 1]), last.action.sets)
 }
 
-// Whether a night that begins in this world gets through these steps. Each check has to find what
-// it looks for, unless it can't on any night, when the technician is taken to go ahead regardless.
+// Whether a night that begins with these values gets through these steps. Each check has to find
+// what it looks for, unless it can't on any night, when the technician is taken to go ahead
+// regardless.
 spec fn gets_through(facts: [Fact], start: [Text], done: [Step]) -> Bool {
   last = done.last() else return true
   earlier = done[..done.size - 1]
@@ -84,15 +86,15 @@ proof fn is_unchanged_until_settled(start: [Assignment], done: [Step], fact: Int
 
 // The technician runs each action in turn, never gets stuck, and ends with every protected fact as
 // it was in `start`.
-spec fn gets_back(facts: [Fact], start: [Text], world: [Text], plan: [Action]) -> Bool {
-  if start.size != facts.size or world.size != facts.size { return false }
+spec fn gets_back(facts: [Fact], start: [Text], values: [Text], plan: [Action]) -> Bool {
+  if start.size != facts.size or values.size != facts.size { return false }
   action = plan.first() else return every fact in 0..facts.size {
-    if facts[fact].is_protected { world[fact] == start[fact] }
+    if facts[fact].is_protected { values[fact] == start[fact] }
   }
 
   (every need in action.needs {
-    if need.fact < world.size { need.values.has(world[need.fact]) }
-  }) and gets_back(facts, start, changed(world, action.sets), plan[1..])
+    if need.fact < values.size { need.values.has(values[need.fact]) }
+  }) and gets_back(facts, start, changed_values(values, action.sets), plan[1..])
 }
 
 spec fn is_possible_start(facts: [Fact], start: [Text]) -> Bool {
@@ -113,7 +115,7 @@ spec fn has_way_back(book: Runbook, start: [Text], index: Int, made: [Assignment
   if not 0 <= index < book.steps.size { return false }
   done = book.steps[..index]
   step = book.steps[index]
-  failed = changed(after_steps(start, done), made)
+  failed = changed_values(after_steps(start, done), made)
   succeeded = after_steps(start, book.steps[..index + 1])
   gets_back(book.facts, start, failed, meaning.failure_actions(done, step))
     and if gets_through(book.facts, start, book.steps[..index + 1]) {
@@ -195,22 +197,22 @@ proof fn back_from_failure(
   require is_possible_start(facts, start) and is_part_of(made, step)
   require gets_through(facts, start, done) and meaning.survives_failure(facts, done, step)
 
-  spec world = changed(after_steps(start, done), made)
-  claim gets_back(facts, start, world, meaning.failure_actions(done, step))
+  spec values = changed_values(after_steps(start, done), made)
+  claim gets_back(facts, start, values, meaning.failure_actions(done, step))
 
   checks_only_look(facts, start, done)
-  fact_by_fact(facts, start, world, meaning.failure_actions(done, step))
+  fact_by_fact(facts, start, values, meaning.failure_actions(done, step))
 }
 
 // A rollback that works for each fact by itself works for all of them together.
-proof fn fact_by_fact(facts: [Fact], start: [Text], world: [Text], plan: [Action]) {
-  require is_possible_start(facts, start) and world.size == facts.size
-  claim if every fact in 0..facts.size { meaning.comes_back(facts, plan, fact, world[fact]) } {
-    gets_back(facts, start, world, plan)
+proof fn fact_by_fact(facts: [Fact], start: [Text], values: [Text], plan: [Action]) {
+  require is_possible_start(facts, start) and values.size == facts.size
+  claim if every fact in 0..facts.size { meaning.comes_back(facts, plan, fact, values[fact]) } {
+    gets_back(facts, start, values, plan)
   }
 
   if plan.first() is some(action) {
-    fact_by_fact(facts, start, changed(world, action.sets), plan[1..])
+    fact_by_fact(facts, start, changed_values(values, action.sets), plan[1..])
   }
 }
 
@@ -246,7 +248,10 @@ pub proof fn nothing_is_left_out(book: Runbook, start: [Text], index: Size, made
 
   spec done = book.steps[..index]
   spec world = with_lines(book.facts, start, done, made)
-  claim every fact, line in world { line.value == changed(after_steps(start, done), made)[fact] }
+  claim every fact, line in world {
+    line.value == changed_values(after_steps(start, done), made)[fact]
+  }
+
   claim if review(book) returns found {
     plan = meaning.failure_actions(done, book.steps[index])
     tells_of(found.steps[index].failure, book.facts, world, plan)

@@ -11,7 +11,7 @@ import ./state { Reading, UnmetNeed }
 pub spec data Run { world: List<Assignment>, stuck: Stuck? }
 pub spec data Stuck { action_title: Text, need: Need }
 
-pub spec fn changed(world: [Assignment], changes: [Assignment]) -> [Assignment] {
+pub spec fn changed_world(world: [Assignment], changes: [Assignment]) -> [Assignment] {
   claim result.size == world.size
   claim every fact in 0..world.size {
     result[fact] == (last_change(changes, fact) else world[fact])
@@ -36,7 +36,11 @@ pub spec fn Run.meet_all(self, needs: [Need], action_title: Text) -> Run {
 
 pub spec fn Run.perform(self, action: Action) -> Run {
   run = @meet_all(action.needs, action.title)
-  if run.stuck is none { Run { world: changed(run.world, action.sets), stuck: none } } else { run }
+  if run.stuck is none {
+    Run { world: changed_world(run.world, action.sets), stuck: none }
+  } else {
+    run
+  }
 }
 
 pub spec fn Run.follow(self, plan: [Action]) -> Run {

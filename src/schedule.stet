@@ -32,8 +32,8 @@ pub spec fn Slot.is_right_for(self, book: Runbook, index: Int) -> Bool {
     and @keeps == meaning.time_kept(book, index)
     and (@purpose == :roll_back) == meaning.keeps_way_back(book, index)
     and (@call_off is not none) == meaning.gives_up_way_back(book, index)
-    and if @call_off is some(back_out) {
-      back_out.takes == time_for(undo_actions(book.steps[..index]))
+    and if @call_off is some(call_off) {
+      call_off.takes == time_for(undo_actions(book.steps[..index]))
     }
 }
 
