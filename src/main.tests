@@ -8,6 +8,8 @@ import ./printout { expected_report, expected_step }
 
 const router: [u8] = embed "../examples/router.runbook"
 const database: [u8] = embed "../examples/database.runbook"
+const flash: [u8] = embed "../examples/flash.runbook"
+const readme: [u8] = embed "../README.md"
 
 const mail = """
   runbook Restart the mail
@@ -23,6 +25,17 @@ const mail = """
 fn with_tool(scene: fn()) {
   files: [(Str, [u8])] = [("router", router), ("database", database)]
   scenarios.run(main, autostart: false, files: files, scene)
+}
+
+// Text as README.md shows it, in an indented block of its own.
+fn as_block(text: Str) -> Text {
+  indented = text.lines().map(line => if line.is_empty() { "" } else { "    {line}" })
+  "\n\n{indented.join("\n")}\n\n"
+}
+
+test "README.md's first example runs as shown" with scenarios {
+  expect readme.contains(as_block(flash.utf8_lossy()))
+  expect readme.contains(as_block(run_on(flash.utf8_lossy()).stdout))
 }
 
 test "an unannounced point of no return exits with 1" with scenarios {

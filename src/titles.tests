@@ -31,7 +31,7 @@ test "a clause that slips into any title is refused, however it's typed" (seed: 
   }
 }
 
-// README.md's rule, read a character at a time, for a title whose only spaces are plain ones.
+// NOTES.md's rule, read a character at a time, for a title whose only spaces are plain ones.
 fn has_clause(title: Str) -> Bool {
   var previous = ' '
   for (at, c) in unicode.char_indices(title) {
