@@ -354,12 +354,7 @@ proof fn checking_changes_nothing(start: [Assignment], done: [Step], change: Ass
 
   if at < done.size - 1 {
     checking_changes_nothing(start, done[..done.size - 1], change, at)
-    stays_certain(change, done[done.size - 1].checks)
   }
-}
-
-proof fn stays_certain(change: Assignment, checks: [Assignment]) {
-  claim origins_after_checks([change], checks, change.fact) == [change]
 }
 
 proof fn is_untouched(run: Run, plan: [Action], fact: Size) {
