@@ -46,10 +46,10 @@ pub fn step_report(book: Runbook, found: Review, index: Size) -> Text {
 }
 
 // The dead ends that are shortened in a step's two rollbacks. Any other is printed in full.
-data References { failure: EarlierPlaces = Map(), back_out: EarlierPlaces = Map() }
+data References { failure: EarlierPlaces = [], back_out: EarlierPlaces = [] }
 
-// Where each dead end was explained, by the number of its `needs` line.
-type EarlierPlaces = Map<Int, Place>
+// For each of a rollback's stops in turn, the place that has already explained it, if one has.
+type EarlierPlaces = List<Place?>
 
 // It has to be called for each step in turn, since it records the rest as explained by this one.
 fn shorten(edit dead_ends: DeadEnds, step_number: Int, found: StepReview) -> References {
@@ -59,14 +59,7 @@ fn shorten(edit dead_ends: DeadEnds, step_number: Int, found: StepReview) -> Ref
 }
 
 fn look_back(edit dead_ends: DeadEnds, outcome: Outcome, place: Place) -> EarlierPlaces {
-  var places = EarlierPlaces()
-  for stop in outcome.stops {
-    if dead_ends.refer_or_record(stop, place) is some(earlier) {
-      places[stop.unmet.need.line] = earlier
-    }
-  }
-
-  places
+  outcome.stops.map(stop => dead_ends.refer_or_record(stop, place))
 }
 
 fn step_entry(
@@ -131,9 +124,10 @@ fn add_endings(edit out: Text, facts: [Fact], outcome: Outcome, explained: Earli
   for index, stop in outcome.stops {
     verb = if stop.unmet.is_certain { "gets" } else { "may get" }
     out.add("    {subject(index)} {verb} stuck at \"{stop.action_title}\"")
-    match explained.get(stop.unmet.need.line) {
-      some(earlier) => add_reference(edit out, facts, stop, earlier)
-      none => add_explanation(edit out, facts, stop)
+    if explained.get(index) is some(some(earlier)) {
+      add_reference(edit out, facts, stop, earlier)
+    } else {
+      add_explanation(edit out, facts, stop)
     }
   }
 
